@@ -1,0 +1,124 @@
+// The reference is the exact solution for a continuous string with a viscous damper (Krenk,
+// "Vibrations of a taut cable with an external damper", 2000). It shares nothing with the chain.
+
+data Complex { re: F64, im: F64 }
+
+fn Complex.plus(self, other: Complex) -> Complex {
+  Complex { re: @re + other.re, im: @im + other.im }
+}
+
+fn Complex.scaled(self, factor: F64) -> Complex { Complex { re: @re * factor, im: @im * factor } }
+
+fn Complex.times(self, other: Complex) -> Complex {
+  Complex { re: @re * other.re - @im * other.im, im: @re * other.im + @im * other.re }
+}
+
+fn Complex.over(self, other: Complex) -> Complex {
+  @times(Complex { re: other.re, im: -other.im }).scaled(1.0 / other.abs().powi(2))
+}
+
+fn Complex.abs(self) -> F64 { @re.hypot(@im) }
+
+fn Complex.sinh(self) -> Complex {
+  Complex { re: @re.sinh() * @im.cos(), im: @re.cosh() * @im.sin() }
+}
+
+// This is zero if a string of length 1 can vibrate as exp(rate * time).
+fn imbalance(rate: Complex, clamp: F64, viscosity: F64) -> Complex {
+  spans = rate.scaled(clamp).sinh().times(rate.scaled(1.0 - clamp).sinh())
+  rate.sinh().plus(spans.scaled(viscosity))
+}
+
+// Follows a mode's rate by Newton's method, as the damper grows from nothing.
+fn exact_rate(mode: Int, clamp: F64, viscosity: F64) -> Complex {
+  var rate = Complex { re: 0.0, im: math.pi * F64(mode) }
+  for halvings in reverse 0..200 {
+    grown = viscosity * F64(2).pow(-F64(halvings) / 8.0)
+    for _ in 0..4 {
+      here = imbalance(rate, clamp, grown)
+      beside = imbalance(rate.plus(Complex { re: 1e-7, im: 0.0 }), clamp, grown)
+      slope = beside.plus(here.scaled(-1.0)).scaled(1e7)
+      rate = rate.plus(here.over(slope).scaled(-1.0))
+    }
+  }
+
+  rate
+}
+
+fn exact_decay(setup: Setup, mode: Int) -> Decay {
+  rate = exact_rate(mode, setup.clamp, setup.viscosity)
+  at_clamp = rate.scaled(1.0 - setup.clamp).sinh().abs()
+  var widest = 1.0
+  for i in 0..=500 {
+    along_long_span = (1.0 - setup.clamp) * F64(i) / 500.0
+    widest = max(widest, rate.scaled(along_long_span).sinh().abs() / at_clamp)
+  }
+
+  angular_frequency = rate.abs() / F64(setup.segments)
+  Decay {
+    damping_ratio: -rate.re / rate.abs(),
+    frequency: angular_frequency / math.tau,
+    stroke: 2.0 / widest,
+    force: setup.viscosity * angular_frequency / widest,
+  }
+}
+
+type Mode = Int where 1 <= it <= 10
+type Percent = Int where 1 <= it <= 100
+type TenthsOfDecades = Int where -20 <= it <= 40
+
+// The coarsest chain that's allowed, with its clamp some of the way out to the farthest.
+fn coarse_setup(mode: Mode, reach: F64, viscosity: TenthsOfDecades, time_step: F64) -> Setup {
+  Setup {
+    segments: segments_per_mode * mode,
+    time_step,
+    clamp: farthest_clamp(mode) * reach,
+    viscosity: F64(10).pow(F64(viscosity) / 10.0),
+  }
+}
+
+fn is_close(measured: F64, exact: F64, share: F64) -> Bool {
+  measured.is_near(exact, share * exact)
+}
+
+test "within three quarters of the allowed reach, all agrees with the exact string to 2%" (
+  mode: Mode,
+  reach: Percent,
+  viscosity: TenthsOfDecades,
+  has_short_step: Bool,
+) {
+  time_step = if has_short_step { 0.4 } else { 1.0 }
+  setup = coarse_setup(mode, 0.75 * F64(reach) / 100.0, viscosity, time_step)
+  measured = measure(setup, mode)
+  exact = exact_decay(setup, mode)
+  expect is_close(measured.damping_ratio, exact.damping_ratio, 0.02)
+  expect is_close(measured.frequency, exact.frequency, 0.02)
+  expect is_close(measured.stroke, exact.stroke, 0.02)
+  expect is_close(measured.force, exact.force, 0.02)
+}
+
+test "at the farthest clamp, all agrees with the exact string to 3%" {
+  mode = each(1, 2, 3, 4, 10)
+  for viscosity in -10..=30 {
+    setup = coarse_setup(mode, 1.0, viscosity, 0.9)
+    measured = measure(setup, mode)
+    exact = exact_decay(setup, mode)
+    expect is_close(measured.damping_ratio, exact.damping_ratio, 0.03)
+    expect is_close(measured.frequency, exact.frequency, 0.03)
+    expect is_close(measured.stroke, exact.stroke, 0.03)
+    expect is_close(measured.force, exact.force, 0.03)
+  }
+}
+
+test "the best damper gives the textbook's half of the clamp's share of the length" {
+  mode = each(1, 2, 3)
+  best_viscosity = 1.0 / (math.pi * F64(mode) * 0.015)
+  setup = Setup { segments: 100, time_step: 0.9, clamp: 0.015, viscosity: best_viscosity }
+  expect is_close(measure(setup, mode).damping_ratio, 0.015 / 2.0, 0.02)
+}
+
+test "a damper that's far too stiff only moves the anchor, and damps nothing" {
+  seized = measure(Setup { segments: 100, time_step: 0.9, clamp: 0.1, viscosity: 1e9 }, 1)
+  expect seized.damping_ratio < 1e-8 and seized.stroke < 1e-8
+  expect is_close(seized.frequency, 1.0 / (2.0 * 90.0), 0.001)
+}
