@@ -1,0 +1,70 @@
+import ./samples { changed, one_cable }
+
+fn refusal(source: Str) -> Text {
+  _ = read(source) catch e { return e.message }
+  "accepted"
+}
+
+test "a job is read" {
+  job = read(one_cable)
+  expect job.stages == ["before", "during"] and job.modes == 2 and job.segments == 40
+  expect job.cables[0].tensions_kn == [2000.0, 3125.0] and job.dampers[0].stock == 1
+}
+
+test "the chain is fine enough for the highest mode" {
+  expect read(changed(`"segments": 40,`, "")).segments == 100
+  expect read(changed(`"segments": 40,`, "").replace(`"modes": 2`, `"modes": 8`)).segments == 160
+  expect refusal(changed("40", "39")) == "39 segments are too few for mode 2: use 40"
+}
+
+test "a quantity has to be a positive number" {
+  length = each("0", "-100", "1e31", "1e-31")
+  expect refusal(changed(`"length_m": 100`, `"length_m": ` + length))
+    == `"cables[0].length_m": must be a positive number, from 1e-30 to 1e30`
+}
+
+test "a slack cable, a negative stock and a misspelled field are refused" {
+  expect refusal(changed("3125", "0")).starts_with(`"cables[0].tensions_kn[1]": must be`)
+  expect refusal(changed("3125", `"NaN"`)).starts_with(`"cables[0].tensions_kn[1]": must be`)
+  expect refusal(changed(`"stock": 1`, `"stock": -1`)).starts_with(`"dampers[0].stock": must be`)
+  expect refusal(changed("segments", "segmnts")).contains("segmnts")
+}
+
+test "a job that would pass by testing nothing is refused" {
+  expect refusal(changed(`["before", "during"]`, "[]")) == "there are no stages"
+  expect refusal(changed(`"modes": 2`, `"modes": 0`)).starts_with(`"modes": must be`)
+  expect refusal(`{"stages": ["a"], "modes": 1, "dampers": [], "cables": []}`)
+    == "there are no cables"
+}
+
+test "each stage needs its tension" {
+  expect refusal(changed("2000, ", "")) == "cable C1: it has 1 tension for 2 stages"
+  expect refusal(changed("2000", "1, 2")) == "cable C1: it has 3 tensions for 2 stages"
+}
+
+test "a clamp has to be near the anchor" {
+  expect refusal(changed("[1, 3]", "[]")) == "cable C1: it has no clamp positions"
+  expect refusal(changed("[1, 3]", "[13.33]")) == "accepted"
+  expect refusal(changed("[1, 3]", "[1, 13.34]"))
+    == "cable C1: a clamp at 13.34 m is too far from the anchor to measure mode 2: "
+      + "keep within 13.33 m, or test fewer modes"
+}
+
+test "names tell things apart, and can't disturb a terminal" {
+  expect refusal(changed("during", "Before")) == "two stages are named Before"
+  twin = `{"name": "d100", "coefficient_kn_s_per_m": 1, "stroke_mm": 1, "stock": 1}`
+  expect refusal(changed(`"dampers": [`, `"dampers": [` + twin + ","))
+    == "two dampers are named D100"
+  expect refusal(changed("C1", each(" ", `a\nb`, `\u001b[2J`)))
+    == `"cables[0].name": must not be blank, or hold control characters`
+}
+
+test "a damaged file is read or refused, and never panics" (position: u16, new_byte: u8?) {
+  var source = copy one_cable.bytes
+  index = Int(position) % source.size
+  if new_byte is some(byte) { source[index] = byte } else { source.truncate(index) }
+  _ = read(source) catch e {
+    expect not e.message.is_empty()
+    return
+  }
+}
