@@ -5,8 +5,8 @@ import unicode
 import ./chain
 import ./decay
 
-// The range is only there so that no product of these can overflow or round to zero.
-pub type Quantity = F64 where 1e-30 <= it <= 1e30, "must be a positive number, from 1e-30 to 1e30"
+// The range is far wider than any bridge needs. It keeps products of these from overflowing.
+pub type Quantity = F64 where 1e-9 <= it <= 1e9, "must be a positive number, from 1e-9 to 1e9"
 
 pub type Name = Text where is_name(it), "must not be blank, or hold control characters"
 pub type Modes = Int where 1 <= it <= 65_535
@@ -38,6 +38,7 @@ data JobFile is Json {
   cables: List<Cable>,
   dampers: List<Damper>,
   segments: chain.Segments?,
+  time_step_s: Quantity?,
 }
 
 pub type Job {
@@ -46,8 +47,31 @@ pub type Job {
   pub readonly cables: List<Cable>,
   pub readonly dampers: List<Damper>,
   pub readonly segments: chain.Segments,
+  pub readonly time_step_s: Quantity?,  // If it's none, each simulation chooses its own.
 }
   claim every cable in @cables { cable.tensions_kn.size == @stages.size }
+
+  // No job has a time step that's too long for any cable at any stage.
+  claim if @time_step_s is some(step) { is_short_enough(step, @cables, @segments) }
+
+spec fn is_short_enough(step_s: F64, cables: [Cable], segments: chain.Segments) -> Bool {
+  every cable in cables {
+    every tension in cable.tensions_kn { step_s <= cable.longest_step_s(tension, segments) }
+  }
+}
+
+// Returns the time that a wave takes to cross one segment. The simulation can only pass a wave on
+// by one mass in each step, and blows up if the step is any longer.
+pub fn Cable.longest_step_s(self, tension_kn: Quantity, segments: chain.Segments) -> F64 {
+  // In that time, a wave covers one segment's length, to within rounding.
+  claim (
+    result * (1000.0 * tension_kn / @mass_kg_per_m).sqrt() * F64(segments) / @length_m - 1.0
+  ).abs() <= 1e-12
+
+  segment_m = @length_m / F64(segments)
+  wave_speed = (1000.0 * tension_kn / @mass_kg_per_m).sqrt()
+  segment_m / wave_speed
+}
 
 // Why a job can't be run, in words for the contractor.
 pub data Refusal { message: Text }
@@ -69,12 +93,15 @@ pub fn read(source: [u8]) -> Job {
     fail Refusal { message: "{segments} segments are too few for mode {file.modes}: use {needed}" }
   }
 
+  if file.time_step_s is some(step) { check_time_step(step, file, segments) }
+
   Job {
     stages: file.stages,
     modes: file.modes,
     cables: file.cables,
     dampers: file.dampers,
     segments,
+    time_step_s: file.time_step_s,
   }
 }
 
@@ -107,3 +134,38 @@ fn check_cable(cable: Cable, stage_count: Size, modes: Modes) {
 }
 
 fn Cable.refusal(self, reason: Str) -> Refusal { Refusal { message: "cable {@name}: {reason}" } }
+
+fn check_time_step(step_s: Quantity, file: JobFile, segments: chain.Segments) {
+  claim succeeds == is_short_enough(step_s, file.cables, segments)
+
+  is_stable = file.cables.all(cable => {
+    cable.tensions_kn.all(tension => step_s <= cable.longest_step_s(tension, segments))
+  })
+
+  if not is_stable { fail step_refusal(step_s, file, segments) }
+}
+
+// Names the tightest limit of all, so that the step it suggests suits the whole job.
+fn step_refusal(step_s: Quantity, file: JobFile, segments: chain.Segments) -> Refusal {
+  cable = file.cables.min_by(each => each.longest_step_s(each.highest_tension_kn(), segments))
+    else panic("a job has cables")
+  tension = cable.highest_tension_kn()
+  stage = cable.tensions_kn.find(tension) else panic("the highest tension is one of them")
+  longest = round_down_to_three_digits(cable.longest_step_s(tension, segments))
+  cable.refusal(
+    "a time step of {step_s} s is too long for {tension} kN, in stage \"{file.stages[stage]}\": "
+      + "use {longest} s or less"
+  )
+}
+
+fn Cable.highest_tension_kn(self) -> Quantity { @tensions_kn.max() else panic("a job has stages") }
+
+fn round_down_to_three_digits(value: F64) -> F64 {
+  var (digits, exponent) = value.decimal_digits() else panic("the value is finite")
+  while digits >= 1000 {
+    digits /= 10
+    exponent += 1
+  }
+
+  F64.from_decimal(digits, exponent)
+}

@@ -18,9 +18,9 @@ test "the chain is fine enough for the highest mode" {
 }
 
 test "a quantity has to be a positive number" {
-  length = each("0", "-100", "1e31", "1e-31")
+  length = each("0", "-100", "1e10", "1e-10")
   expect refusal(changed(`"length_m": 100`, `"length_m": ` + length))
-    == `"cables[0].length_m": must be a positive number, from 1e-30 to 1e30`
+    == `"cables[0].length_m": must be a positive number, from 1e-9 to 1e9`
 }
 
 test "a slack cable, a negative stock and a misspelled field are refused" {
@@ -67,4 +67,30 @@ test "a damaged file is read or refused, and never panics" (position: u16, new_b
     expect not e.message.is_empty()
     return
   }
+}
+
+fn with_step(source: Str, step: Str) -> Text {
+  source.replace(`"modes"`, `"time_step_s": ` + step + `, "modes"`)
+}
+
+// A segment is 2.5 m long, so waves cross it in 0.0125 s in one stage and 0.01 s in the other.
+test "a time step has to suit the highest tension, whichever stage has it" {
+  (tensions, stage) = each(("2000, 3125", "during"), ("3125, 2000", "before"))
+  source = changed("2000, 3125", tensions)
+  expect refusal(with_step(source, "0.01")) == "accepted"
+  step = each("0.0100001", "0.012", "5")
+  expect refusal(with_step(source, step))
+    == "cable C1: a time step of {step} s is too long for 3125 kN, in stage \"{stage}\": "
+      + "use 0.01 s or less"
+}
+
+test "the step that a refusal suggests suits every cable" {
+  short = `{"name": "short", "length_m": 30, "mass_kg_per_m": 47, "tensions_kn": [900, 800], `
+    + `"clamp_positions_m": [1], "amplitude_mm": 10, "required_damping_percent": 1}`
+  source = changed("1\n  }]", "1}, " + short + "]")
+  expect refusal(with_step(source, "1"))
+    == `cable short: a time step of 1 s is too long for 900 kN, in stage "before": `
+      + "use 0.00541 s or less"
+  expect refusal(with_step(source, "0.00541")) == "accepted"
+  expect refusal(with_step(source, "0.00542")) != "accepted"
 }
