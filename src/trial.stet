@@ -1,0 +1,89 @@
+// Tries a damper at a position on a cable, in every mode at every stage, and judges the result.
+import parallel
+import ./chain
+import ./decay
+import ./job { Cable, Damper, Job, Quantity }
+
+// The share of the longest stable step that's used when the job gives none.
+const default_step_share = 0.9
+
+// How one mode behaves at one tension. Stroke and force are for the cable's full amplitude.
+pub data Reading { frequency_hz: F64, damping_percent: F64, stroke_mm: F64, force_kn: F64 }
+
+// One of the job's dampers, by its index, at one clamp position.
+pub data Placement { damper: Size, position_m: Quantity }
+
+// `readings[stage][0]` is for mode 1.
+pub data Trial { placement: Placement, readings: List<List<Reading>> }
+
+// Converts to the chain's units, runs the experiment, and converts back.
+pub fn simulate_mode(
+  job: Job,
+  cable: Cable,
+  placement: Placement,
+  tension_kn: Quantity,
+  mode: Int,
+) -> Reading {
+  crossing_s = cable.longest_step_s(tension_kn, job.segments)
+  impedance_kn_s_per_m = (tension_kn * cable.mass_kg_per_m / 1000.0).sqrt()
+  setup = chain.Setup {
+    segments: job.segments,
+    time_step: if job.time_step_s is some(step) { step / crossing_s } else { default_step_share },
+    clamp: placement.position_m / cable.length_m,
+    viscosity: job.dampers[placement.damper].coefficient_kn_s_per_m / impedance_kn_s_per_m,
+  }
+
+  found = decay.measure(setup, mode)
+  segment_mm = 1000.0 * cable.length_m / F64(job.segments)
+  Reading {
+    frequency_hz: found.frequency / crossing_s,
+    damping_percent: 100.0 * found.damping_ratio,
+    stroke_mm: found.stroke * cable.amplitude_mm,
+    force_kn: found.force * tension_kn * cable.amplitude_mm / segment_mm,
+  }
+}
+
+fn run(job: Job, cable: Cable, placement: Placement) -> Trial {
+  readings = cable.tensions_kn.map(tension => {
+    List.filled_by(job.modes, index => simulate_mode(job, cable, placement, tension, index + 1))
+  })
+
+  Trial { placement, readings }
+}
+
+// Returns a trial of each damper at each position, even of a damper that's out of stock.
+pub fn run_all(job: Job, cable: Cable) -> List<Trial> {
+  var placements = List<Placement>()
+  for damper in 0..job.dampers.size {
+    for position_m in cable.clamp_positions_m { placements.push(Placement { damper, position_m }) }
+  }
+
+  parallel.map(placements, placement => run(job, cable, placement))
+}
+
+pub fn Reading.decays_enough(self, cable: Cable) -> Bool {
+  @damping_percent >= cable.required_damping_percent
+}
+
+pub fn Reading.fits_stroke(self, damper: Damper) -> Bool { @stroke_mm <= damper.stroke_mm }
+
+pub fn Trial.decays_enough(self, cable: Cable) -> Bool {
+  @readings.all(stage => stage.all(reading => reading.decays_enough(cable)))
+}
+
+pub fn Trial.fits_stroke(self, job: Job) -> Bool {
+  damper = job.dampers[@placement.damper]
+  @readings.all(stage => stage.all(reading => reading.fits_stroke(damper)))
+}
+
+pub fn Trial.passes(self, job: Job, cable: Cable) -> Bool {
+  @decays_enough(cable) and @fits_stroke(job)
+}
+
+pub fn Trial.least_damping_percent(self) -> F64 { -@largest(reading => -reading.damping_percent) }
+pub fn Trial.longest_stroke_mm(self) -> F64 { @largest(reading => reading.stroke_mm) }
+pub fn Trial.greatest_force_kn(self) -> F64 { @largest(reading => reading.force_kn) }
+
+fn Trial.largest(self, value: fn(Reading) -> F64) -> F64 {
+  @readings.flat_map(stage => stage.map(value)).max() else panic("a job has stages and modes")
+}

@@ -1,0 +1,70 @@
+import math
+import ./job as jobs
+import ./samples { changed, one_cable }
+
+fn trial_at_3_m(job: Job) -> Trial {
+  run(job, job.cables[0], Placement { damper: 0, position_m: 3.0 })
+}
+
+// These are the design formulas for a damper near its anchor, worked in meters, newtons and
+// seconds.
+test "readings agree with the handbook, in each mode at each tension" {
+  trial = trial_at_3_m(jobs.read(one_cable))
+  (stage, tension) = each((0, 2.0e6), (1, 3.125e6))
+  mode = each(1, 2)
+  reading = trial.readings[stage][mode - 1]
+
+  frequency = F64(mode) * (tension / 50.0).sqrt() / 200.0
+  stiffness_ratio = 100.0e3 * math.tau * frequency / (tension / 3.0)
+  damping = 0.03 * stiffness_ratio / (1.0 + stiffness_ratio.powi(2))
+  clamp_amplitude = 0.1 * math.pi * F64(mode) * 0.03 / 1.0.hypot(stiffness_ratio)
+  force = 100.0e3 * math.tau * frequency * clamp_amplitude
+
+  // The formulas leave out terms of the order of the clamp's 3% of the length.
+  expect (reading.frequency_hz / frequency).is_near(1.0, 0.03)
+  expect (reading.damping_percent / (100.0 * damping)).is_near(1.0, 0.05)
+  expect (reading.stroke_mm / (2000.0 * clamp_amplitude)).is_near(1.0, 0.05)
+  expect (reading.force_kn / (force / 1000.0)).is_near(1.0, 0.05)
+}
+
+test "the time step and the number of segments hardly change a reading" {
+  usual = trial_at_3_m(jobs.read(one_cable))
+  setting = each(
+    `"segments": 40, "time_step_s": 0.01`,
+    `"segments": 40, "time_step_s": 0.001`,
+    `"segments": 133`,
+  )
+  other = trial_at_3_m(jobs.read(changed(`"segments": 40`, setting)))
+  expect other != usual
+  expect (other.least_damping_percent() / usual.least_damping_percent()).is_near(1.0, 0.01)
+  expect (other.longest_stroke_mm() / usual.longest_stroke_mm()).is_near(1.0, 0.01)
+  expect (other.greatest_force_kn() / usual.greatest_force_kn()).is_near(1.0, 0.01)
+}
+
+test "one bad reading fails a trial, wherever it is, and one right at the limits doesn't" {
+  job = jobs.read(one_cable)
+  limit = Reading { frequency_hz: 1.0, damping_percent: 1.0, stroke_mm: 50.0, force_kn: 1.0 }
+  var trial = Trial {
+    placement: Placement { damper: 0, position_m: 3.0 },
+    readings: List.filled(2, List.filled(2, limit)),
+  }
+
+  expect trial.passes(job, job.cables[0])
+  trial.readings[each(0, 1)][each(0, 1)] = each(
+    Reading { ..limit, damping_percent: 0.9999 },
+    Reading { ..limit, damping_percent: F64.nan() },
+    Reading { ..limit, stroke_mm: 50.001 },
+    Reading { ..limit, stroke_mm: F64.nan() },
+  )
+
+  expect not trial.passes(job, job.cables[0])
+}
+
+test "the ends of each quantity's range still give numbers" {
+  job = jobs.read(changed(`_per_m": 100`, `_per_m": ` + each("1e-9", "1e9")))
+  (length_m, position_m) = each((1e-8, 1e-9), (1e9, 1e-9), (1e9, 1e8))
+  cable = Cable { ..job.cables[0], length_m, mass_kg_per_m: each(1e-9, 1e9) }
+  reading = simulate_mode(job, cable, Placement { damper: 0, position_m }, each(1e-9, 1e9), 2)
+  expect 0.0 <= reading.damping_percent < 100.0 and 0.0 <= reading.stroke_mm < 200.0
+  expect reading.frequency_hz.is_finite() and reading.force_kn.is_finite()
+}
