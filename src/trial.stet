@@ -43,7 +43,18 @@ pub fn simulate_mode(
   }
 }
 
+// The trial holds the simulation's reading for each mode at each stage.
+pub spec fn Trial.is_complete(self, job: Job, cable: Cable) -> Bool {
+  @readings.size == cable.tensions_kn.size and every stage, readings in @readings {
+    readings.size == job.modes and every index, reading in readings {
+      identical(reading, simulate_mode(job, cable, @placement, cable.tensions_kn[stage], index + 1))
+    }
+  }
+}
+
 fn run(job: Job, cable: Cable, placement: Placement) -> Trial {
+  claim identical(result.placement, placement) and result.is_complete(job, cable)
+
   readings = cable.tensions_kn.map(tension => {
     List.filled_by(job.modes, index => simulate_mode(job, cable, placement, tension, index + 1))
   })
@@ -53,6 +64,9 @@ fn run(job: Job, cable: Cable, placement: Placement) -> Trial {
 
 // Returns a trial of each damper at each position, even of a damper that's out of stock.
 pub fn run_all(job: Job, cable: Cable) -> List<Trial> {
+  claim every trial in result { trial.is_complete(job, cable) }
+  claim every trial in result { cable.clamp_positions_m.has(trial.placement.position_m) }
+
   var placements = List<Placement>()
   for damper in 0..job.dampers.size {
     for position_m in cable.clamp_positions_m { placements.push(Placement { damper, position_m }) }
