@@ -11,8 +11,8 @@ fn summary(source: Str) -> List<Text> {
   })
 }
 
-// At 3 m the least damping is about 1.2%, and the longest stroke about 17 mm. At 1 m they're about
-// 0.25% and 11 mm.
+// At 3 m the least damping is about 1.3%, and the longest stroke about 21 mm. At 1 m they're about
+// 0.24% and 11 mm.
 test "the position with the most damping is recommended" {
   expect summary(one_cable) == ["D100 at 3"]
   expect summary(changed(`percent": 1`, `percent": 0.1`)) == ["D100 at 3"]

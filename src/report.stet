@@ -1,0 +1,135 @@
+// Writes a plan out for the contractor.
+import math
+import unicode
+import ./job { Cable, Job }
+import ./plan { Advice }
+import ./trial { Reading, Trial }
+
+pub fn write(job: Job, advice: [Advice]) -> Text {
+  require advice.size == job.cables.size
+
+  var sections: List<Text> = [overview(job, advice), stock_table(job, advice)]
+  for index, cable in job.cables { sections.push(cable_section(job, cable, advice[index])) }
+  sections.join("\n")
+}
+
+fn overview(job: Job, advice: [Advice]) -> Text {
+  var rows: List<List<Text>> = [
+    ["cable", "damper", "clamp m", "damping %", "required %", "stroke mm", "force kN"],
+  ]
+
+  for index, cable in job.cables {
+    required = "{cable.required_damping_percent}"
+    rows.push(match advice[index].recommended {
+      none => [cable.name, "NONE", "-", "-", required, "-", "-"]
+      some(chosen) => [
+        cable.name,
+        job.dampers[chosen.placement.damper].name,
+        "{chosen.placement.position_m}",
+        rounded_down(chosen.least_damping_percent(), 3),
+        required,
+        rounded_up(chosen.longest_stroke_mm(), 1),
+        rounded_up(chosen.greatest_force_kn(), 2),
+      ]
+    })
+  }
+
+  served = advice.count(each => each.recommended is not none)
+  "Dampers for {served} of {job.cables.size.with_noun("cable", "cables")}, "
+    + "with the worst figures of any mode at any stage:\n"
+    + unicode.format_table(rows, [:left, :left, :right, :right, :right, :right, :right])
+}
+
+fn stock_table(job: Job, advice: [Advice]) -> Text {
+  var rows: List<List<Text>> = [["damper", "used", "in stock"]]
+  for kind, damper in job.dampers {
+    used = advice.count(each => each.recommended?.placement.damper == kind)
+    rows.push([damper.name, "{used}", "{damper.stock}"])
+  }
+
+  unicode.format_table(rows, [:left, :right, :right])
+}
+
+fn cable_section(job: Job, cable: Cable, advice: Advice) -> Text {
+  if advice.recommended is some(chosen) {
+    return "{cable.name}: fit {describe(job, chosen)} from the anchor.\n"
+      + readings_table(job, cable, chosen)
+  }
+
+  would_do = List
+    .filled_by(job.dampers.size, kind => kind)
+    .filter_map(kind => plan.best_passing(job, cable, advice.trials, kind))
+    .map(trial => describe(job, trial))
+  if not would_do.is_empty() {
+    return "{cable.name}: NO DAMPER is left in stock for it. One more would do: "
+      + "{would_do.join(", or ")}.\n"
+  }
+
+  nearest = advice.trials.min_by(trial => shortfall(job, cable, trial))
+    else return "{cable.name}: NO DAMPER is listed in the job.\n"
+  "{cable.name}: NO DAMPER passes. The nearest miss is {describe(job, nearest)}.\n"
+    + readings_table(job, cable, nearest)
+}
+
+// Returns the factor by which a trial misses the worse of its two limits.
+fn shortfall(job: Job, cable: Cable, trial: Trial) -> F64 {
+  max(
+    cable.required_damping_percent / trial.least_damping_percent(),
+    trial.longest_stroke_mm() / job.dampers[trial.placement.damper].stroke_mm,
+  )
+}
+
+fn describe(job: Job, trial: Trial) -> Text {
+  "{job.dampers[trial.placement.damper].name} at {trial.placement.position_m} m"
+}
+
+fn readings_table(job: Job, cable: Cable, trial: Trial) -> Text {
+  damper = job.dampers[trial.placement.damper]
+  var rows: List<List<Text>> = [
+    ["stage", "tension kN", "mode", "Hz", "damping %", "halves in s", "stroke mm", "force kN"],
+  ]
+
+  for stage, readings in trial.readings {
+    for index, reading in readings {
+      rows.push([
+        if index == 0 { job.stages[stage] } else { "" },
+        if index == 0 { "{cable.tensions_kn[stage]}" } else { "" },
+        "{index + 1}",
+        reading.frequency_hz.to_fixed(2),
+        rounded_down(reading.damping_percent, 3),
+        rounded_up(half_life_s(reading), 1),
+        rounded_up(reading.stroke_mm, 1),
+        rounded_up(reading.force_kn, 2),
+        faults(reading.decays_enough(cable), reading.fits_stroke(damper)),
+      ])
+    }
+  }
+
+  unicode.format_table(rows, [:left, :right, :right, :right, :right, :right, :right, :right])
+}
+
+table faults(decays_enough: Bool, fits_stroke: Bool) -> Str {
+  true  | true  => ""
+  false | true  => "too little damping"
+  true  | false => "over stroke"
+  false | false => "too little damping, over stroke"
+}
+
+// Returns the time in which the amplitude falls by half.
+fn half_life_s(reading: Reading) -> F64 {
+  F64(2).ln() / (reading.damping_percent / 100.0 * math.tau * reading.frequency_hz)
+}
+
+// Each figure is rounded to its safe side, so that a near miss never prints as a pass.
+fn rounded_down(value: F64, places: Int) -> Text {
+  scale = F64(10).powi(places)
+  ((value * scale).floor() / scale).to_fixed(places)
+}
+
+fn rounded_up(value: F64, places: Int) -> Text {
+  scale = F64(10).powi(places)
+  ((value * scale).ceil() / scale).to_fixed(places)
+}
+
+expect rounded_down(0.49999, 3) == "0.499" and rounded_down(0.5, 3) == "0.500"
+expect rounded_up(50.001, 1) == "50.1" and rounded_up(50.0, 1) == "50.0"
