@@ -8,9 +8,12 @@ import ./report
 
 // Recommends a temporary damper and a clamp position for each stay cable in JOB, which is a JSON
 // file, or - for standard input. README.md describes its fields.
-data Options { file: cli.FileOrDash }
+data Options {
+  file: cli.FileOrDash,
+  lists_every_trial: Bool,  // also list every damper and position that was tried
+}
 
-Options is cli.Cli { file as "JOB" }
+Options is cli.Cli { file as "JOB", lists_every_trial as "-a --all" }
 
 const exit_cable_left_out = 1
 const exit_refused = 2
@@ -31,7 +34,7 @@ fn main() -> u8 {
   }
 
   advice = plan.make(entered)
-  io.with_stdout(add => add(report.write(entered, advice))) catch e {
+  io.with_stdout(add => add(report.write(entered, advice, options.lists_every_trial))) catch e {
     return io.report(exit_output_lost, "dampers: the report is incomplete: {e}")
   }
 

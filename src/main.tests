@@ -16,6 +16,19 @@ test "a job is read from a file or from standard input" with scenarios {
   })
 }
 
+test "--all adds what else was tried, and why it failed" with scenarios {
+  with_tool(() => {
+    tried = """
+      All that was tried on C1:
+      damper  clamp m  damping %  stroke mm  force kN
+      D100          1      0.236       11.3      8.81  too little damping
+      D100          3      1.277       21.2     16.97
+      """
+    expect run_command("job.json --all")
+      == CommandResult { stdout: "{one_cable_report}\n{tried}\n" }
+  })
+}
+
 test "a cable that's left out by the stock is named, with what would do" with scenarios {
   with_tool(() => {
     ran = run_command("-", input: changed(`"stock": 1`, `"stock": 0`))

@@ -5,11 +5,17 @@ import ./job { Cable, Job }
 import ./plan { Advice }
 import ./trial { Reading, Trial }
 
-pub fn write(job: Job, advice: [Advice]) -> Text {
+pub fn write(job: Job, advice: [Advice], lists_every_trial: Bool) -> Text {
   require advice.size == job.cables.size
 
   var sections: List<Text> = [overview(job, advice), stock_table(job, advice)]
-  for index, cable in job.cables { sections.push(cable_section(job, cable, advice[index])) }
+  for index, cable in job.cables {
+    sections.push(cable_section(job, cable, advice[index]))
+    if lists_every_trial {
+      sections.push(trials_section(job, cable, advice[index].trials))
+    }
+  }
+
   sections.join("\n")
 }
 
@@ -106,6 +112,23 @@ fn readings_table(job: Job, cable: Cable, trial: Trial) -> Text {
   }
 
   unicode.format_table(rows, [:left, :right, :right, :right, :right, :right, :right, :right])
+}
+
+fn trials_section(job: Job, cable: Cable, trials: [Trial]) -> Text {
+  var rows: List<List<Text>> = [["damper", "clamp m", "damping %", "stroke mm", "force kN"]]
+  for trial in trials {
+    rows.push([
+      job.dampers[trial.placement.damper].name,
+      "{trial.placement.position_m}",
+      rounded_down(trial.least_damping_percent(), 3),
+      rounded_up(trial.longest_stroke_mm(), 1),
+      rounded_up(trial.greatest_force_kn(), 2),
+      faults(trial.decays_enough(cable), trial.fits_stroke(job)),
+    ])
+  }
+
+  "All that was tried on {cable.name}:\n"
+    + unicode.format_table(rows, [:left, :right, :right, :right, :right])
 }
 
 table faults(decays_enough: Bool, fits_stroke: Bool) -> Str {
