@@ -103,7 +103,7 @@ fn readings_table(job: Job, cable: Cable, trial: Trial) -> Text {
         "{index + 1}",
         reading.frequency_hz.to_fixed(2),
         rounded_down(reading.damping_percent, 3),
-        rounded_up(half_life_s(reading), 1),
+        half_life(reading),
         rounded_up(reading.stroke_mm, 1),
         rounded_up(reading.force_kn, 2),
         faults(reading.decays_enough(cable), reading.fits_stroke(damper)),
@@ -138,9 +138,16 @@ table faults(decays_enough: Bool, fits_stroke: Bool) -> Str {
   false | false => "too little damping, over stroke"
 }
 
-// Returns the time in which the amplitude falls by half.
-fn half_life_s(reading: Reading) -> F64 {
-  F64(2).ln() / (reading.damping_percent / 100.0 * math.tau * reading.frequency_hz)
+// Says in how many seconds the amplitude falls by half. With next to no damping, that has no end.
+fn half_life(reading: Reading) -> Text {
+  seconds = F64(2).ln() / (reading.damping_percent / 100.0 * math.tau * reading.frequency_hz)
+  if seconds <= 3600.0 { rounded_up(seconds, 1) } else { "over 3600" }
+}
+
+test "a half-life is shown in seconds, up to an hour" {
+  reading = Reading { frequency_hz: 1.0, damping_percent: 1.0, stroke_mm: 0.0, force_kn: 0.0 }
+  expect half_life(reading) == "11.1"
+  expect half_life(Reading { ..reading, damping_percent: each(0.0, 1e-30) }) == "over 3600"
 }
 
 // Each figure is rounded to its safe side, so that a near miss never prints as a pass.
