@@ -21,3 +21,17 @@ The spec is a short brief, so these were decided here. The first three change wh
 5. The decay, force and stroke that I'm shown are those of a taut cable, and not artifacts of the
    simulation.
 6. As many cables get a damper as my stock allows, and I'm told of each one that doesn't.
+
+## Other rules that a user would notice
+- A reading exactly at the required damping, or exactly at the stroke, passes. No margin is added.
+- Each kind of damper is placed where its weakest mode, at its worst stage, is damped most.
+- Of the plans that serve the most cables, the one with the most to spare is chosen: the least total
+  of required damping over damping given. So when stock is short, it's usually the hardest cables
+  that go without.
+- A damper with a stock of 0 is still tried, so that the report can say what to order.
+- The nearest miss is the trial that misses the worse of its two limits by the smallest factor.
+- Damping is printed rounded down, and stroke, force and half-life rounded up.
+- Every quantity lies between 1e-9 and 1e9 of its unit, so a slack cable is refused. `modes` is at
+  most 65,535 and `segments` at most 2^32, which are both far more than could be run.
+- A job needs a stage and a cable, and each cable a clamp position. An unknown field is refused.
+- Two stages, cables or dampers can't have the same name, even in different case.
