@@ -52,25 +52,62 @@ pub type Job {
   claim every cable in @cables { cable.tensions_kn.size == @stages.size }
 
   // No job has a time step that's too long for any cable at any stage.
-  claim if @time_step_s is some(step) { is_short_enough(step, @cables, @segments) }
+  claim if @time_step_s is some(step) { waves_cross_at_most(1.0 + 1e-12, step, @cables, @segments) }
 
-spec fn is_short_enough(step_s: F64, cables: [Cable], segments: chain.Segments) -> Bool {
+// In one step, no wave on any cable at any stage crosses more than `limit` segments.
+spec fn waves_cross_at_most(
+  limit: F64,
+  step_s: Quantity,
+  cables: [Cable],
+  segments: chain.Segments,
+) -> Bool {
   every cable in cables {
-    every tension in cable.tensions_kn { step_s <= cable.longest_step_s(tension, segments) }
+    every tension in cable.tensions_kn {
+      cable.segments_crossed(step_s, tension, segments) <= limit
+    }
   }
 }
 
-// Returns the time that a wave takes to cross one segment. The simulation can only pass a wave on
-// by one mass in each step, and blows up if the step is any longer.
-pub fn Cable.longest_step_s(self, tension_kn: Quantity, segments: chain.Segments) -> F64 {
-  // In that time, a wave covers one segment's length, to within rounding.
-  claim (
-    result * (1000.0 * tension_kn / @mass_kg_per_m).sqrt() * F64(segments) / @length_m - 1.0
-  ).abs() <= 1e-12
+spec fn Cable.segments_crossed(
+  self,
+  time_s: F64,
+  tension_kn: Quantity,
+  segments: chain.Segments,
+) -> F64 {
+  time_s * (1000.0 * tension_kn / @mass_kg_per_m).sqrt() * F64(segments) / @length_m
+}
+
+// Returns the time that a wave takes to cross one segment.
+pub fn Cable.crossing_s(self, tension_kn: Quantity, segments: chain.Segments) -> F64 {
+  claim (@segments_crossed(result, tension_kn, segments) - 1.0).abs() <= 1e-14
 
   segment_m = @length_m / F64(segments)
   wave_speed = (1000.0 * tension_kn / @mass_kg_per_m).sqrt()
   segment_m / wave_speed
+}
+
+// Few decimals are exact as floats, so a number that's right at a limit can come out just over it:
+// 0.00205 is more than 41 / 100 / 200. A limit is stretched by this factor to let it pass.
+const rounding_allowance = 1.0 + 1e-13
+
+// The simulation can only pass a wave on by one mass in each step.
+fn Cable.longest_step_s(self, tension_kn: Quantity, segments: chain.Segments) -> F64 {
+  @crossing_s(tension_kn, segments) * rounding_allowance
+}
+
+fn Cable.allows_step(
+  self,
+  step_s: Quantity,
+  tension_kn: Quantity,
+  segments: chain.Segments,
+) -> Bool {
+  claim if result {
+    @segments_crossed(step_s, tension_kn, segments) <= 1.0 + 1e-12
+  }
+
+  claim result or @segments_crossed(step_s, tension_kn, segments) > 1.0 + 1e-14
+
+  step_s <= @longest_step_s(tension_kn, segments)
 }
 
 // Why a job can't be run, in words for the contractor.
@@ -136,10 +173,15 @@ fn check_cable(cable: Cable, stage_count: Size, modes: Modes) {
 fn Cable.refusal(self, reason: Str) -> Refusal { Refusal { message: "cable {@name}: {reason}" } }
 
 fn check_time_step(step_s: Quantity, file: JobFile, segments: chain.Segments) {
-  claim succeeds == is_short_enough(step_s, file.cables, segments)
+  claim if succeeds {
+    waves_cross_at_most(1.0 + 1e-12, step_s, file.cables, segments)
+  }
+
+  // A step that's right at the limit is accepted, whichever way its numbers were rounded.
+  claim if waves_cross_at_most(1.0 + 1e-14, step_s, file.cables, segments) { succeeds }
 
   is_stable = file.cables.all(cable => {
-    cable.tensions_kn.all(tension => step_s <= cable.longest_step_s(tension, segments))
+    cable.tensions_kn.all(tension => cable.allows_step(step_s, tension, segments))
   })
 
   if not is_stable { fail step_refusal(step_s, file, segments) }

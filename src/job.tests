@@ -94,3 +94,20 @@ test "the step that a refusal suggests suits every cable" {
   expect refusal(with_step(source, "0.00541")) == "accepted"
   expect refusal(with_step(source, "0.00542")) != "accepted"
 }
+
+// With 100 segments and waves at 200 m/s, the limit is 0.00005 s for each meter of the cable.
+test "a step of exactly the crossing time is accepted, however it rounds" {
+  for length in 30..=600 {
+    source = changed(`"segments": 40,`, "")
+      .replace(`"length_m": 100`, "\"length_m\": {length}")
+      .replace("3125", "2000")
+    expect refusal(with_step(source, "{5 * length}e-5")) == "accepted"
+    expect refusal(with_step(source, "{5 * length}.00000001e-5")).contains("is too long")
+  }
+}
+
+test "a refusal suggests the limit itself, if that has three digits" {
+  source = changed(`"segments": 40,`, "").replace(`"length_m": 100`, `"length_m": 41`)
+  expect refusal(with_step(source.replace("3125", "2000"), "0.00206"))
+    .ends_with("0.00205 s or less")
+}

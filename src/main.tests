@@ -76,6 +76,17 @@ test "a refused job prints its reason, and no report" with scenarios {
   })
 }
 
+test "a time step that's right at the limit is simulated" with scenarios {
+  with_tool(() => {
+    source = changed(`"segments": 40`, `"time_step_s": 0.00205`)
+      .replace(`"modes": 2`, `"modes": 1`)
+      .replace(`"length_m": 100`, `"length_m": 41`)
+      .replace("3125", "2000")
+    ran = run_command("-", input: source)
+    expect ran.exit_code == 0 and ran.stdout.contains("\nC1: fit D100 at 3 m from the anchor.\n")
+  })
+}
+
 test "a reader that goes away ends the tool with 141" with scenarios {
   with_tool(() => {
     process = start_command("job.json")

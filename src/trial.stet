@@ -24,11 +24,11 @@ pub fn simulate_mode(
   tension_kn: Quantity,
   mode: Int,
 ) -> Reading {
-  crossing_s = cable.longest_step_s(tension_kn, job.segments)
+  crossing_s = cable.crossing_s(tension_kn, job.segments)
   impedance_kn_s_per_m = (tension_kn * cable.mass_kg_per_m / 1000.0).sqrt()
   setup = chain.Setup {
     segments: job.segments,
-    time_step: if job.time_step_s is some(step) { step / crossing_s } else { default_step_share },
+    time_step: step_share(job.time_step_s, crossing_s),
     clamp: placement.position_m / cable.length_m,
     viscosity: job.dampers[placement.damper].coefficient_kn_s_per_m / impedance_kn_s_per_m,
   }
@@ -41,6 +41,14 @@ pub fn simulate_mode(
     stroke_mm: found.stroke * cable.amplitude_mm,
     force_kn: found.force * tension_kn * cable.amplitude_mm / segment_mm,
   }
+}
+
+// Returns the time step as a share of the longest stable one.
+fn step_share(time_step_s: Quantity?, crossing_s: F64) -> F64 {
+  step_s = time_step_s else return default_step_share
+
+  // A job's step can be over the limit by a rounding error, but by no more.
+  min(step_s / crossing_s, 1.0)
 }
 
 // The trial holds the simulation's reading for each mode at each stage.
