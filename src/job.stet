@@ -86,13 +86,9 @@ pub fn Cable.crossing_s(self, tension_kn: Quantity, segments: chain.Segments) ->
   segment_m / wave_speed
 }
 
-// Few decimals are exact as floats, so a number that's right at a limit can come out just over it:
-// 0.00205 is more than 41 / 100 / 200. A limit is stretched by this factor to let it pass.
-const rounding_allowance = 1.0 + 1e-13
-
 // The simulation can only pass a wave on by one mass in each step.
 fn Cable.longest_step_s(self, tension_kn: Quantity, segments: chain.Segments) -> F64 {
-  @crossing_s(tension_kn, segments) * rounding_allowance
+  @crossing_s(tension_kn, segments) * decay.rounding_allowance
 }
 
 fn Cable.allows_step(

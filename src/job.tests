@@ -50,6 +50,17 @@ test "a clamp has to be near the anchor" {
       + "keep within 13.33 m, or test fewer modes"
 }
 
+// With 1 mode the limit is a fifth of the length, such as 6.86 m of 34.3 m.
+test "a clamp that's exactly at the limit is accepted, however it rounds" {
+  for decimeters in 300..=600 {
+    source = changed(`"modes": 2`, `"modes": 1`)
+      .replace(`"length_m": 100`, "\"length_m\": {decimeters}e-1")
+    expect refusal(source.replace("[1, 3]", "[{2 * decimeters}e-2]")) == "accepted"
+    expect refusal(source.replace("[1, 3]", "[{2 * decimeters}.000001e-2]"))
+      .contains("keep within {F64(decimeters) / 50.0} m")
+  }
+}
+
 test "names tell things apart, and can't disturb a terminal" {
   expect refusal(changed("during", "Before")) == "two stages are named Before"
   twin = `{"name": "d100", "coefficient_kn_s_per_m": 1, "stroke_mm": 1, "stock": 1}`

@@ -76,7 +76,7 @@ test "a refused job prints its reason, and no report" with scenarios {
   })
 }
 
-test "a time step that's right at the limit is simulated" with scenarios {
+test "a time step or a clamp that's right at its limit is simulated" with scenarios {
   with_tool(() => {
     source = changed(`"segments": 40`, `"time_step_s": 0.00205`)
       .replace(`"modes": 2`, `"modes": 1`)
@@ -84,6 +84,11 @@ test "a time step that's right at the limit is simulated" with scenarios {
       .replace("3125", "2000")
     ran = run_command("-", input: source)
     expect ran.exit_code == 0 and ran.stdout.contains("\nC1: fit D100 at 3 m from the anchor.\n")
+
+    far_out = changed(`"modes": 2`, `"modes": 1`)
+      .replace(`"length_m": 100`, `"length_m": 34.3`)
+      .replace("[1, 3]", "[6.86]")
+    expect run_command("-", input: far_out).stdout.contains(" D100 at 6.86 m")
   })
 }
 
