@@ -49,10 +49,25 @@ pub type Job {
   pub readonly segments: chain.Segments,
   pub readonly time_step_s: Quantity?,  // If it's none, each simulation chooses its own.
 }
+  // No job passes by testing nothing.
+  claim not @stages.is_empty() and not @cables.is_empty()
   claim every cable in @cables { cable.tensions_kn.size == @stages.size }
+
+  // A name in the report never stands for two things.
+  claim are_distinct(@stages)
+  claim are_distinct(@cables.map(cable => cable.name))
+  claim are_distinct(@dampers.map(damper => damper.name))
 
   // No job has a time step that's too long for any cable at any stage.
   claim if @time_step_s is some(step) { waves_cross_at_most(1.0 + 1e-12, step, @cables, @segments) }
+
+spec fn are_distinct(names: [Name]) -> Bool {
+  every later in 0..names.size {
+    every earlier in 0..later {
+      unicode.name_key(names[earlier]) != unicode.name_key(names[later])
+    }
+  }
+}
 
 // In one step, no wave on any cable at any stage crosses more than `limit` segments.
 spec fn waves_cross_at_most(
@@ -139,6 +154,8 @@ pub fn read(source: [u8]) -> Job {
 }
 
 fn check_names(kind: Str, names: [Name]) {
+  claim succeeds == are_distinct(names)
+
   var seen = Set<Text>()
   for name in names {
     if not seen.add(unicode.name_key(name)) {

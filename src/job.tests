@@ -70,6 +70,30 @@ test "names tell things apart, and can't disturb a terminal" {
     == `"cables[0].name": must not be blank, or hold control characters`
 }
 
+// Returns `one_cable` with more cables after its own.
+fn with_cables(names: [Str]) -> Text {
+  more = names.map(name => json.encode(Cable { ..read(one_cable).cables[0], name }))
+  changed("1\n  }]", "1}, " + more.join(", ") + "]")
+}
+
+test "two cables can't have the same name, wherever they are in the list" {
+  expect refusal(with_cables(["C2", "C11"])) == "accepted"
+  twin = each("C1", "c1", "C1 ", "C2")
+  expect refusal(with_cables(["C2", "C3", twin])) == "two cables are named {twin}"
+}
+
+test "a cable may share its name with a stage or a damper" {
+  expect refusal(with_cables(["during", "D100"])) == "accepted"
+}
+
+test "every cable is checked, and not just the first" {
+  source = with_cables(["C2"])
+  expect refusal(source.replace("[2000,3125]", "[2000]"))
+    == "cable C2: it has 1 tension for 2 stages"
+  expect refusal(source.replace("[1,3]", "[]")) == "cable C2: it has no clamp positions"
+  expect refusal(source.replace("[1,3]", "[14,3]")).starts_with("cable C2: a clamp at 14 m is too")
+}
+
 test "a damaged file is read or refused, and never panics" (position: u16, new_byte: u8?) {
   var source = copy one_cable.bytes
   index = Int(position) % source.size
