@@ -49,8 +49,9 @@ fn exact_decay(setup: Setup, mode: Int) -> Decay {
   rate = exact_rate(mode, setup.clamp, setup.viscosity)
   at_clamp = rate.scaled(1.0 - setup.clamp).sinh().abs()
   var widest = 1.0
-  for i in 0..=500 {
-    along_long_span = (1.0 - setup.clamp) * F64(i) / 500.0
+  samples = 500 * mode  // As many in each loop, or they'd miss a high mode's peaks.
+  for i in 0..=samples {
+    along_long_span = (1.0 - setup.clamp) * F64(i) / F64(samples)
     widest = max(widest, rate.scaled(along_long_span).sinh().abs() / at_clamp)
   }
 
@@ -68,7 +69,7 @@ type Percent = Int where 1 <= it <= 100
 type TenthsOfDecades = Int where -20 <= it <= 40
 
 // The coarsest chain that's allowed, with its clamp some of the way out to the farthest.
-fn coarse_setup(mode: Mode, reach: F64, viscosity: TenthsOfDecades, time_step: F64) -> Setup {
+fn coarse_setup(mode: Int, reach: F64, viscosity: TenthsOfDecades, time_step: F64) -> Setup {
   Setup {
     segments: segments_per_mode * mode,
     time_step,
@@ -81,6 +82,15 @@ fn is_close(measured: F64, exact: F64, share: F64) -> Bool {
   measured.is_near(exact, share * exact)
 }
 
+fn expect_agreement(setup: Setup, mode: Int, share: F64) {
+  measured = measure(setup, mode)
+  exact = exact_decay(setup, mode)
+  expect is_close(measured.damping_ratio, exact.damping_ratio, share)
+  expect is_close(measured.frequency, exact.frequency, share)
+  expect is_close(measured.stroke, exact.stroke, share)
+  expect is_close(measured.force, exact.force, share)
+}
+
 test "within three quarters of the allowed reach, all agrees with the exact string to 2%" (
   mode: Mode,
   reach: Percent,
@@ -88,26 +98,30 @@ test "within three quarters of the allowed reach, all agrees with the exact stri
   has_short_step: Bool,
 ) {
   time_step = if has_short_step { 0.4 } else { 1.0 }
-  setup = coarse_setup(mode, 0.75 * F64(reach) / 100.0, viscosity, time_step)
-  measured = measure(setup, mode)
-  exact = exact_decay(setup, mode)
-  expect is_close(measured.damping_ratio, exact.damping_ratio, 0.02)
-  expect is_close(measured.frequency, exact.frequency, 0.02)
-  expect is_close(measured.stroke, exact.stroke, 0.02)
-  expect is_close(measured.force, exact.force, 0.02)
+  expect_agreement(coarse_setup(mode, 0.75 * F64(reach) / 100.0, viscosity, time_step), mode, 0.02)
 }
 
 test "at the farthest clamp, all agrees with the exact string to 3%" {
   mode = each(1, 2, 3, 4, 10)
   for viscosity in -10..=30 {
-    setup = coarse_setup(mode, 1.0, viscosity, 0.9)
-    measured = measure(setup, mode)
-    exact = exact_decay(setup, mode)
-    expect is_close(measured.damping_ratio, exact.damping_ratio, 0.03)
-    expect is_close(measured.frequency, exact.frequency, 0.03)
-    expect is_close(measured.stroke, exact.stroke, 0.03)
-    expect is_close(measured.force, exact.force, 0.03)
+    expect_agreement(coarse_setup(mode, 1.0, viscosity, 0.9), mode, 0.03)
   }
+}
+
+// The error is largest at the farthest clamp, with a viscosity of between 1 and 2.
+test "the high modes of a long stay agree with the exact string to 3%" {
+  set_time_limit(120s)
+  mode = each(11, 16, 25, 40, 100)
+  (reach, viscosity, time_step) =
+    each((1.0, 1, 0.4), (1.0, 3, 1.0), (1.0, 30, 0.9), (0.5, -10, 0.9), (0.02, 20, 0.9))
+
+  expect_agreement(coarse_setup(mode, reach, viscosity, time_step), mode, 0.03)
+}
+
+// A job's highest mode sets the chain and the reach for all of its others.
+test "so do the lower modes, on a chain that's made for mode 40" {
+  set_time_limit(120s)
+  expect_agreement(coarse_setup(40, 1.0, each(3, 15), 0.9), each(1, 2, 13, 39), 0.03)
 }
 
 test "the best damper gives the textbook's half of the clamp's share of the length" {
