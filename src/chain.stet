@@ -68,6 +68,13 @@ pub fn mode_shape(segments: Segments, mode: Int) -> List<F64> {
   List.filled_by(segments + 1, i => (math.pi * F64(mode) * F64(i) / F64(segments)).sin())
 }
 
+// Returns how fast an undamped mode swings, in radians for each unit of time. It's a little slower
+// than in a string, unless the time step is 1.
+pub fn angular_frequency(setup: Setup, mode: Int) -> F64 {
+  phase_per_gap = math.pi * F64(mode) / F64(setup.segments)
+  2.0 * (setup.time_step * (phase_per_gap / 2.0).sin()).asin() / setup.time_step
+}
+
 // Pushes each mass for one step, with `strength` times its item of `shape`.
 pub simd fn Chain.push(edit self, shape: [F64], strength: F64) {
   require shape.size == @velocities.size

@@ -61,7 +61,7 @@ fn Sums.add_half_step(edit self, cable: Chain, weight: F64) {
 
 fn shake(edit cable: Chain, setup: Setup, mode: Int) {
   shape = chain.mode_shape(setup.segments, mode)
-  resonance = math.pi * F64(mode) / F64(setup.segments)
+  resonance = chain.angular_frequency(setup, mode)
   for_swings(setup, shaking_swings, (time, weight) => {
     cable.push(shape, weight * (resonance * time).sin())
     _ = cable.step()

@@ -136,3 +136,15 @@ test "a damper that's far too stiff only moves the anchor, and damps nothing" {
   expect seized.damping_ratio < 1e-8 and seized.stroke < 1e-8
   expect is_close(seized.frequency, 1.0 / (2.0 * 90.0), 0.001)
 }
+
+// A chain's mode is a little slower than the string's. By mode 800 of an allowed chain, that's
+// nearly the gap to the next mode. This much coarser chain is even farther off, and quick to run.
+test "a mode is shaken at the frequency that it has in the chain" {
+  setup = Setup { segments: 240, time_step: each(0.1, 0.4), clamp: 0.001, viscosity: 1e-9 }
+  var cable = Chain(setup)
+  shake(edit cable, setup, 60)
+
+  // At resonance, the speed grows at half of the force's amplitude, whose mean is a half.
+  top_speed = shaking_swings * 2.0 * 240.0 / 4.0
+  expect is_close(cable.energy(), 240.0 * top_speed.powi(2) / 4.0, 0.03)
+}
