@@ -1,66 +1,13 @@
-// The reference is the exact solution for a continuous string with a viscous damper (Krenk,
-// "Vibrations of a taut cable with an external damper", 2000). It shares nothing with the chain.
-
-data Complex { re: F64, im: F64 }
-
-fn Complex.plus(self, other: Complex) -> Complex {
-  Complex { re: @re + other.re, im: @im + other.im }
-}
-
-fn Complex.scaled(self, factor: F64) -> Complex { Complex { re: @re * factor, im: @im * factor } }
-
-fn Complex.times(self, other: Complex) -> Complex {
-  Complex { re: @re * other.re - @im * other.im, im: @re * other.im + @im * other.re }
-}
-
-fn Complex.over(self, other: Complex) -> Complex {
-  @times(Complex { re: other.re, im: -other.im }).scaled(1.0 / other.abs().powi(2))
-}
-
-fn Complex.abs(self) -> F64 { @re.hypot(@im) }
-
-fn Complex.sinh(self) -> Complex {
-  Complex { re: @re.sinh() * @im.cos(), im: @re.cosh() * @im.sin() }
-}
-
-// This is zero if a string of length 1 can vibrate as exp(rate * time).
-fn imbalance(rate: Complex, clamp: F64, viscosity: F64) -> Complex {
-  spans = rate.scaled(clamp).sinh().times(rate.scaled(1.0 - clamp).sinh())
-  rate.sinh().plus(spans.scaled(viscosity))
-}
-
-// Follows a mode's rate by Newton's method, as the damper grows from nothing.
-fn exact_rate(mode: Int, clamp: F64, viscosity: F64) -> Complex {
-  var rate = Complex { re: 0.0, im: math.pi * F64(mode) }
-  for halvings in reverse 0..200 {
-    grown = viscosity * F64(2).pow(-F64(halvings) / 8.0)
-    for _ in 0..4 {
-      here = imbalance(rate, clamp, grown)
-      beside = imbalance(rate.plus(Complex { re: 1e-7, im: 0.0 }), clamp, grown)
-      slope = beside.plus(here.scaled(-1.0)).scaled(1e7)
-      rate = rate.plus(here.over(slope).scaled(-1.0))
-    }
-  }
-
-  rate
-}
+import ./exact
 
 fn exact_decay(setup: Setup, mode: Int) -> Decay {
-  rate = exact_rate(mode, setup.clamp, setup.viscosity)
-  at_clamp = rate.scaled(1.0 - setup.clamp).sinh().abs()
-  var widest = 1.0
-  samples = 500 * mode  // As many in each loop, or they'd miss a high mode's peaks.
-  for i in 0..=samples {
-    along_long_span = (1.0 - setup.clamp) * F64(i) / F64(samples)
-    widest = max(widest, rate.scaled(along_long_span).sinh().abs() / at_clamp)
-  }
-
-  angular_frequency = rate.abs() / F64(setup.segments)
+  found = exact.vibration(mode, setup.clamp, setup.viscosity)
+  angular_frequency = found.angular_frequency / F64(setup.segments)
   Decay {
-    damping_ratio: -rate.re / rate.abs(),
+    damping_ratio: found.damping_ratio,
     frequency: angular_frequency / math.tau,
-    stroke: 2.0 / widest,
-    force: setup.viscosity * angular_frequency / widest,
+    stroke: 2.0 * found.clamp_amplitude,
+    force: setup.viscosity * angular_frequency * found.clamp_amplitude,
   }
 }
 

@@ -1,6 +1,7 @@
 import json
+import ./exact
 import ./job as jobs { Damper }
-import ./samples { changed, one_cable }
+import ./samples { changed, one_cable, varied_job }
 
 // Says what's recommended for each cable, as in "D100 at 3".
 fn summary(source: Str) -> List<Text> {
@@ -22,6 +23,30 @@ test "a short stroke moves the damper toward the anchor, or rules it out" {
   short = changed(`"stroke_mm": 50`, `"stroke_mm": 14`)
   expect summary(short) == ["nothing"]
   expect summary(short.replace(`percent": 1`, `percent": 0.1`)) == ["D100 at 1"]
+}
+
+test "a stronger wind needs a longer stroke" {
+  expect summary(changed(`"amplitude_mm": 100`, `"amplitude_mm": 230`)) == ["D100 at 3"]
+  expect summary(changed(`"amplitude_mm": 100`, `"amplitude_mm": 240`)) == ["nothing"]
+}
+
+// The claims on `make` trust the simulation, and this doesn't.
+test "on the exact string, no recommended damper is over 2% short of damping or of stroke" (
+  seed: u64,
+) {
+  job = varied_job(seed)
+  for index, advice in make(job) {
+    placement = advice.recommended?.placement else continue
+    cable = job.cables[index]
+    damper = job.dampers[placement.damper]
+    for tension in cable.tensions_kn {
+      for mode in 1..=job.modes {
+        real = exact.reading(cable, damper, placement.position_m, tension, mode)
+        expect real.damping_percent >= 0.98 * cable.required_damping_percent
+        expect real.stroke_mm <= 1.02 * damper.stroke_mm
+      }
+    }
+  }
 }
 
 test "one stage or one mode can rule a damper out" {

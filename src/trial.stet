@@ -24,22 +24,29 @@ pub fn simulate_mode(
   tension_kn: Quantity,
   mode: Int,
 ) -> Reading {
-  crossing_s = cable.crossing_s(tension_kn, job.segments)
-  impedance_kn_s_per_m = (tension_kn * cable.mass_kg_per_m / 1000.0).sqrt()
-  setup = chain.Setup {
-    segments: job.segments,
-    time_step: step_share(job.time_step_s, crossing_s),
-    clamp: placement.position_m / cable.length_m,
-    viscosity: job.dampers[placement.damper].coefficient_kn_s_per_m / impedance_kn_s_per_m,
-  }
+  // The stroke is for this cable's own amplitude.
+  claim identical(
+    result.stroke_mm,
+    decay.measure(setup_for(job, cable, placement, tension_kn), mode).stroke * cable.amplitude_mm,
+  )
 
-  found = decay.measure(setup, mode)
+  found = decay.measure(setup_for(job, cable, placement, tension_kn), mode)
   segment_mm = 1000.0 * cable.length_m / F64(job.segments)
   Reading {
-    frequency_hz: found.frequency / crossing_s,
+    frequency_hz: found.frequency / cable.crossing_s(tension_kn, job.segments),
     damping_percent: 100.0 * found.damping_ratio,
     stroke_mm: found.stroke * cable.amplitude_mm,
     force_kn: found.force * tension_kn * cable.amplitude_mm / segment_mm,
+  }
+}
+
+fn setup_for(job: Job, cable: Cable, placement: Placement, tension_kn: Quantity) -> chain.Setup {
+  impedance_kn_s_per_m = (tension_kn * cable.mass_kg_per_m / 1000.0).sqrt()
+  chain.Setup {
+    segments: job.segments,
+    time_step: step_share(job.time_step_s, cable.crossing_s(tension_kn, job.segments)),
+    clamp: placement.position_m / cable.length_m,
+    viscosity: job.dampers[placement.damper].coefficient_kn_s_per_m / impedance_kn_s_per_m,
   }
 }
 

@@ -1,6 +1,7 @@
 import math
+import ./exact
 import ./job as jobs
-import ./samples { changed, one_cable }
+import ./samples { changed, one_cable, varied_job }
 
 fn trial_at_3_m(job: Job) -> Trial {
   run(job, job.cables[0], Placement { damper: 0, position_m: 3.0 })
@@ -25,6 +26,26 @@ test "readings agree with the handbook, in each mode at each tension" {
   expect (reading.damping_percent / (100.0 * damping)).is_near(1.0, 0.05)
   expect (reading.stroke_mm / (2000.0 * clamp_amplitude)).is_near(1.0, 0.05)
   expect (reading.force_kn / (force / 1000.0)).is_near(1.0, 0.05)
+}
+
+test "each reading is that of the exact string, for its own cable, damper, stage and mode" (
+  seed: u64,
+) {
+  job = varied_job(seed)
+  cable = job.cables[job.cables.size - 1]
+  for trial in run_all(job, cable) {
+    damper = job.dampers[trial.placement.damper]
+    for stage, tension in cable.tensions_kn {
+      for mode in 1..=job.modes {
+        reading = trial.readings[stage][mode - 1]
+        real = exact.reading(cable, damper, trial.placement.position_m, tension, mode)
+        expect (reading.frequency_hz / real.frequency_hz).is_near(1.0, 0.02)
+        expect (reading.damping_percent / real.damping_percent).is_near(1.0, 0.02)
+        expect (reading.stroke_mm / real.stroke_mm).is_near(1.0, 0.02)
+        expect (reading.force_kn / real.force_kn).is_near(1.0, 0.02)
+      }
+    }
+  }
 }
 
 test "the time step and the number of segments hardly change a reading" {
