@@ -61,14 +61,10 @@ pub fn best_passing(job: Job, cable: Cable, trials: [Trial], kind: Size) -> Tria
 
 // An offer's cost is the share of its damping that the cable needs, in millionths. So the cheapest
 // plan is the one with the most to spare.
-fn offers_for(job: Job, cable: Cable, trials: [Trial]) -> List<stock.Offer> {
-  var offers = List<stock.Offer>()
-  for kind in 0..job.dampers.size {
-    best = best_passing(job, cable, trials, kind) else continue
+fn offers_for(job: Job, cable: Cable, trials: [Trial]) -> stock.Offers {
+  List.filled_by(job.dampers.size, kind => {
+    best = try best_passing(job, cable, trials, kind)
     needed_share = cable.required_damping_percent / best.least_damping_percent()
-    cost = (1e6 * needed_share).round().to_int(0, 1_000_000) else panic("the trial passed")
-    offers.push(stock.Offer { kind, cost: u32(cost) })
-  }
-
-  offers
+    u32((1e6 * needed_share).round().to_int(0, 1_000_000) else panic("the trial passed"))
+  })
 }

@@ -1,78 +1,129 @@
 // Shares out the dampers in stock among the cables. Giving each cable its favorite in turn could
-// use up the only kind that suits a later one, so this is solved as a flow problem.
-import graph
+// use up the only kind that suits a later one. So cables are served one at a time, each by the
+// cheapest series of swaps that makes room for it. This is the method of successive shortest paths.
 
-// A kind of damper that suits a cable, and how little the cable likes it.
-pub data Offer { kind: Size, cost: u32 }
+// For each kind of damper, how little a cable likes it, or none if it doesn't suit the cable.
+pub type Offers = List<u32?>
+
+// Each cable has nothing or a kind that it was offered, and no kind's stock is overdrawn.
+pub spec fn is_allowed(shares: [Size?], offers: [Offers], stock: [Size]) -> Bool {
+  shares.size == offers.size
+    and (every cable, given in shares {
+      if given is some(kind) { has_offer(offers[cable], kind) }
+    })
+    and (every kind in 0..stock.size { shares.count(given => given == kind) <= stock[kind] })
+}
+
+pub spec fn has_offer(offers: Offers, kind: Int) -> Bool {
+  0 <= kind < offers.size and offers[kind] is not none
+}
 
 // Takes the offers for each cable and the stock of each kind, and returns the kind that each cable
 // gets. It serves as many cables as can be served, and does that at the least total cost.
-pub fn share_out(offers: [List<Offer>], stock: [Size]) -> List<Size?> {
-  claim result.size == offers.size
-  claim every cable, given in result {
-    if given is some(kind) { offers[cable].any(offer => offer.kind == kind) }
-  }
+pub fn share_out(offers: [Offers], stock: [Size]) -> List<Size?> {
+  require offers.all(row => row.size == stock.size)
 
-  claim every kind in 0..stock.size { result.count(given => given == kind) <= stock[kind] }
-
-  // The library's flow isn't proved, so its answer is checked.
-  shares = cheapest_flow(offers, stock)
-  if not is_allowed(shares, offers, stock) {
-    panic("the flow stays within the offers and the stock")
-  }
-
-  shares
-}
-
-fn is_allowed(shares: [Size?], offers: [List<Offer>], stock: [Size]) -> Bool {
-  if shares.size != offers.size { return false }
-  for cable, given in shares {
-    if given is some(kind) and not offers[cable].any(offer => offer.kind == kind) { return false }
-  }
-
-  for kind, available in stock {
-    if shares.count(given => given == kind) > available { return false }
-  }
-
-  true
-}
-
-type Edge { from: Int, to: Int, capacity: u32 = 1, cost: u32 = 0 }
-
-// One unit may flow from the source to each cable, on to a kind that it's offered, and from there
-// to the sink while that kind's stock lasts. The cables are the first nodes, and then the kinds.
-fn cheapest_flow(offers: [List<Offer>], stock: [Size]) -> List<Size?> {
-  first_kind = offers.size
-  source = first_kind + stock.size
-  sink = source + 1
-  var edges = List<Edge>()
-  for cable, cable_offers in offers {
-    edges.push(Edge { from: source, to: cable })
-    for offer in cable_offers {
-      edges.push(Edge { from: cable, to: first_kind + offer.kind, cost: offer.cost })
-    }
-  }
-
-  for kind, available in stock {
-    edges.push(Edge {
-      from: first_kind + kind,
-      to: sink,
-      capacity: u32(min(available, offers.size)),
-    })
-  }
-
-  network = graph.Network.from_edges(sink + 1, edges.map(edge => (edge.from, edge.to)))
-    else panic("every edge joins two of the nodes")
-  capacities = edges.map(edge => edge.capacity)
-  flow = network.min_cost_flow(source, sink, capacities, edges.map(edge => edge.cost), offers.size)
+  claim is_allowed(result, offers, stock)
 
   var shares = List<Size?>()
   shares.grow_to(offers.size, none)
-  for index, edge in edges {
-    if edge.from < first_kind and flow.edge_flows[index] > 0 {
-      shares[edge.from] = edge.to - first_kind
+  loop {
+    invariant is_allowed(shares, offers, stock)
+
+    moves = cheapest_moves(shares, offers, stock.size)
+    kind = cheapest_in_stock(moves, shares, stock) else return shares
+    hand_out(edit shares, kind, moves)
+  }
+}
+
+// The last step of a series that serves one more cable: `cable` takes a damper of some kind, and
+// passes on the one that it had, if any. `cost` is what the whole series adds to the total.
+data Move { cable: Size, cost: Int }
+
+spec fn are_offered(moves: [Move?], offers: [Offers]) -> Bool {
+  every kind, found in moves {
+    if found is some(move) {
+      move.cable < offers.size and has_offer(offers[move.cable], kind)
+    }
+  }
+}
+
+// Returns the best use for one more damper of each kind, or none if it would serve no more cables.
+// This is Bellman and Ford's search.
+fn cheapest_moves(shares: [Size?], offers: [Offers], kinds: Size) -> List<Move?> {
+  claim result.size == kinds and are_offered(result, offers)
+
+  var moves = List<Move?>()
+  moves.grow_to(kinds, none)
+  loop {
+    var has_improved = false
+    for cable, given in shares {
+      release = cost_to_release(given, offers[cable], moves) else continue
+      for kind, offer in offers[cable] {
+        cost = release + (offer else continue)
+        if moves[kind] is some(known) and known.cost <= cost { continue }
+        moves[kind] = Move { cable, cost }
+        has_improved = true
+      }
+    }
+
+    if not has_improved { return moves }
+  }
+}
+
+// Returns what it costs to pass a cable's damper on, or none if no use for it has been found.
+fn cost_to_release(given: Size?, offers: Offers, moves: [Move?]) -> Int? {
+  kind = given else return 0
+  next_use = try moves[kind]
+  next_use.cost - (offers[kind] else panic("a cable only has what it was offered"))
+}
+
+// Of the kinds that have a use and are still on the shelf, returns the one whose use costs least.
+fn cheapest_in_stock(moves: [Move?], shares: [Size?], stock: [Size]) -> Size? {
+  claim if result is some(kind) {
+    kind < stock.size and shares.count(given => given == kind) < stock[kind]
+  }
+
+  var best: Size? = none, least_cost = 0
+  for kind, found in moves {
+    move = found else continue
+    is_on_shelf = shares.count(given => given == kind) < stock[kind]
+    if is_on_shelf and (best is none or move.cost < least_cost) {
+      best = kind
+      least_cost = move.cost
     }
   }
 
-  shares
+  best
+}
+
+// Takes one damper from the shelf, and makes the swaps. Each one frees the damper for the next.
+fn hand_out(edit shares: [Size?], taken: Size, moves: [Move?]) {
+  claim every kind: Size {
+    shares.count(given => given == kind)
+      == (old shares).count(given => given == kind) + Int(kind == taken)
+  }
+
+  claim only_made(moves, old shares, shares)
+
+  var spare = taken
+  loop {
+    invariant every kind: Size {
+      shares.count(given => given == kind) + Int(kind == spare)
+        == (old shares).count(given => given == kind) + Int(kind == taken)
+    }
+
+    invariant only_made(moves, old shares, shares)
+
+    move = moves[spare] else panic("a cable only gives up a damper that has a use")
+    spare = replace(edit shares[move.cable], spare) else return
+  }
+}
+
+// Any cable whose damper has changed got it by one of these moves.
+spec fn only_made(moves: [Move?], before: [Size?], after: [Size?]) -> Bool {
+  after.size == before.size and every cable, given in after {
+    given == before[cable]
+      or (given is some(kind) and kind < moves.size and moves[kind]?.cable == cable)
+  }
 }

@@ -1,6 +1,9 @@
+import graph
+import random
+
 test "an easy cable gives up the kind that a hard one needs" {
-  easy: List<Offer> = [Offer { kind: 0, cost: 1 }, Offer { kind: 1, cost: 900 }]
-  hard: List<Offer> = [Offer { kind: 0, cost: 500 }]
+  easy: Offers = [1, 900]
+  hard: Offers = [500, none]
   expect share_out([easy, hard], [1, 1]) == [1, 0]
   expect share_out([easy, hard], [1 << 40, 1]) == [0, 0]
   expect share_out([easy, hard], [1, 0]) == [0, none]
@@ -8,12 +11,12 @@ test "an easy cable gives up the kind that a hard one needs" {
   expect share_out([[], []], []) == [none, none]
 }
 
-test "the check refuses an overdrawn stock, a kind that wasn't offered and a missing cable" {
-  offered: List<Offer> = [Offer { kind: 0, cost: 0 }]
-  expect is_allowed([0, none], [offered, offered], [1, 1])
-  expect not is_allowed([0, 0], [offered, offered], [1, 1])
-  expect not is_allowed([0, 1], [offered, offered], [1, 1])
-  expect not is_allowed([0], [offered, offered], [1, 1])
+test "the rule refuses an overdrawn stock, a kind that wasn't offered and a missing cable" {
+  offered: Offers = [0, none]
+  claim is_allowed([0, none], [offered, offered], [1, 1])
+  claim not is_allowed([0, 0], [offered, offered], [1, 1])
+  claim not is_allowed([0, 1], [offered, offered], [1, 1])
+  claim not is_allowed([0], [offered, offered], [1, 1])
 }
 
 // Tries every way, and returns the fewest cables left out, and the least cost with that many.
@@ -40,23 +43,77 @@ test "no other sharing serves more cables, or as many for less" (
   few: [Few; 3],
 ) {
   stock: [Size; 3] = [few[0], few[1], few[2]]
-  offers = costs.map(row => {
-    var offered = List<Offer>()
-    for kind, cost in row {
-      if cost is some(known) { offered.push(Offer { kind, cost: known }) }
-    }
+  offers = costs.map(row => row.map(cost => cost.map(known => u32(known))))
+  expect outcome(offers, stock) == best_by_search(costs, stock)
+}
 
-    offered
-  })
-
+// Returns how many cables `share_out` leaves out, and what the rest cost.
+fn outcome(offers: [Offers], stock: [Size]) -> (Int, Int) {
   var left_out = 0, total = 0
   for cable, given in share_out(offers, stock) {
     if given is some(kind) {
-      total += costs[cable][kind] else panic("it was offered")
+      total += offers[cable][kind] else panic("it was offered")
     } else {
       left_out += 1
     }
   }
 
-  expect (left_out, total) == best_by_search(costs, stock)
+  (left_out, total)
+}
+
+// Returns the same as `best_by_search`, by the library's cheapest flow. One unit may flow from the
+// source to each cable, on to a kind that it's offered, and to the sink while that kind lasts.
+fn best_by_flow(offers: [Offers], stock: [Size]) -> (Int, Int) {
+  source = offers.size + stock.size
+  sink = source + 1
+  var edges = List<(Int, Int)>(), capacities = List<u32>(), costs = List<u32>()
+  for cable, row in offers {
+    edges.push((source, cable))
+    costs.push(0)
+    for kind, offer in row {
+      costs.push(offer else continue)
+      edges.push((cable, offers.size + kind))
+    }
+  }
+
+  capacities.grow_to(edges.size, 1)
+  for kind, available in stock {
+    edges.push((offers.size + kind, sink))
+    capacities.push(u32(available))
+    costs.push(0)
+  }
+
+  network = graph.Network.from_edges(sink + 1, edges) else panic("every edge joins two nodes")
+  flow = network.min_cost_flow(source, sink, capacities, costs, offers.size)
+  (offers.size - flow.total, Int(flow.cost(costs)))
+}
+
+test "a large job is shared as well as by a flow, even with many ties" (seed: u64, has_ties: Bool) {
+  var rng = random.new(seed), offers = List<Offers>()
+  stock = List.filled_by(1 + rng.below(10), _ => Size(rng.below(6)))
+  for _ in 0..rng.below(40) {
+    var row = List<u32?>()
+    for _ in stock {
+      cost = u32(rng.below(if has_ties { 2 } else { 1_000_001 }))
+      row.push(if rng.below(3) == 0 { cost } else { none })
+    }
+
+    offers.push(row)
+  }
+
+  expect outcome(offers, stock) == best_by_flow(offers, stock)
+}
+
+test "every cable moves along, if that makes room for one more" {
+  // Each of 20 cables prefers the kind with its own number. Only kind 0 suits the one after them.
+  no_offer: u32? = none
+  var offers = List.filled(21, List.filled(21, no_offer))
+  for cable in 0..20 {
+    offers[cable][cable] = 0
+    offers[cable][cable + 1] = 1_000_000
+  }
+
+  offers[20][0] = 1_000_000
+  shares = share_out(offers, List.filled(21, Size(1)))
+  for cable, given in shares { expect given == (cable + 1) % 21 }
 }
