@@ -1,6 +1,7 @@
 // Shares out the dampers in stock among the cables. Giving each cable its favorite in turn could
 // use up the only kind that suits a later one. So cables are served one at a time, each by the
 // cheapest series of swaps that makes room for it. This is the method of successive shortest paths.
+part stock_proof
 
 // For each kind of damper, how little a cable likes it, or none if it doesn't suit the cable.
 pub type Offers = List<u32?>
@@ -18,12 +19,17 @@ pub spec fn has_offer(offers: Offers, kind: Int) -> Bool {
   0 <= kind < offers.size and offers[kind] is not none
 }
 
+pub spec fn served(shares: [Size?]) -> Int { shares.count(given => given is not none) }
+
 // Takes the offers for each cable and the stock of each kind, and returns the kind that each cable
 // gets. It serves as many cables as can be served, and does that at the least total cost.
 pub fn share_out(offers: [Offers], stock: [Size]) -> List<Size?> {
   require offers.all(row => row.size == stock.size)
 
   claim is_allowed(result, offers, stock)
+  claim every other: List<Size?> {
+    if is_allowed(other, offers, stock) { served(other) <= served(result) }
+  }
 
   var shares = List<Size?>()
   shares.grow_to(offers.size, none)
@@ -31,7 +37,16 @@ pub fn share_out(offers: [Offers], stock: [Size]) -> List<Size?> {
     invariant is_allowed(shares, offers, stock)
 
     moves = cheapest_moves(shares, offers, stock.size)
-    kind = cheapest_in_stock(moves, shares, stock) else return shares
+    kind = cheapest_in_stock(moves, shares, stock) else {
+      prove every other: List<Size?> {
+        if is_allowed(other, offers, stock) { served(other) <= served(shares) }
+      } by {
+        none_serves_more(other, shares, moves, offers, stock)
+      }
+
+      return shares
+    }
+
     hand_out(edit shares, kind, moves)
   }
 }
@@ -48,10 +63,27 @@ spec fn are_offered(moves: [Move?], offers: [Offers]) -> Bool {
   }
 }
 
+spec fn has_use(moves: [Move?], share: Size?) -> Bool {
+  share is some(kind) and kind < moves.size and moves[kind] is not none
+}
+
+// If the cable has no damper, or one that could be used elsewhere, then each kind that suits it has
+// a use.
+spec fn is_explored(given: Size?, offers: Offers, moves: [Move?]) -> Bool {
+  if given is none or has_use(moves, given) {
+    every kind, offer in offers {
+      offer is none or (kind < moves.size and moves[kind] is not none)
+    }
+  } else {
+    true
+  }
+}
+
 // Returns the best use for one more damper of each kind, or none if it would serve no more cables.
 // This is Bellman and Ford's search.
 fn cheapest_moves(shares: [Size?], offers: [Offers], kinds: Size) -> List<Move?> {
   claim result.size == kinds and are_offered(result, offers)
+  claim every cable, given in shares { is_explored(given, offers[cable], result) }
 
   var moves = List<Move?>()
   moves.grow_to(kinds, none)
@@ -82,6 +114,12 @@ fn cost_to_release(given: Size?, offers: Offers, moves: [Move?]) -> Int? {
 fn cheapest_in_stock(moves: [Move?], shares: [Size?], stock: [Size]) -> Size? {
   claim if result is some(kind) {
     kind < stock.size and shares.count(given => given == kind) < stock[kind]
+  }
+
+  claim if result is none {
+    every kind, found in moves {
+      found is none or (kind < stock.size and shares.count(given => given == kind) >= stock[kind])
+    }
   }
 
   var best: Size? = none, least_cost = 0
