@@ -1,7 +1,7 @@
 // Decides which damper goes where.
 import ./job { Cable, Job }
 import ./stock
-import ./trial { Trial, run_all, simulate_mode }
+import ./trial { Trial, run_all, simulate_mode, try_everything }
 
 // All that was tried on one cable, and what to fit, if anything will do and is in stock.
 pub data Advice { trials: List<Trial>, recommended: Trial? }
@@ -35,17 +35,61 @@ pub fn make(job: Job) -> List<Advice> {
     result.count(advice => advice.recommended?.placement.damper == kind) <= damper.stock
   }
 
+  // Every damper is tried at every position.
+  claim every index, cable in job.cables {
+    try_everything(result[index].trials, job, cable)
+      and every trial in result[index].trials { trial.is_complete(job, cable) }
+  }
+
+  // No other choice of the dampers that pass, within the stock, serves more cables.
+  claim every kinds: List<Size?> {
+    if could_be_fitted(kinds, job, result) {
+      stock.served(kinds) <= result.count(advice => advice.recommended is not none)
+    }
+  }
+
   trials = job.cables.map(cable => run_all(job, cable))
   offers =
     List.filled_by(job.cables.size, index => offers_for(job, job.cables[index], trials[index]))
-  shares = stock.share_out(offers, job.dampers.map(damper => damper.stock))
-  List.filled_by(
+  in_stock = job.dampers.map(damper => damper.stock)
+  shares = stock.share_out(offers, in_stock)
+  plan = List.filled_by(
     job.cables.size,
     index => advise(job, job.cables[index], trials[index], shares[index]),
   )
+
+  prove plan.count(advice => advice.recommended is not none) == stock.served(shares)
+  prove every kinds: List<Size?> {
+    if could_be_fitted(kinds, job, plan) { stock.is_allowed(kinds, offers, in_stock) }
+  }
+
+  plan
+}
+
+// `kinds` has a kind of damper or none for each cable.
+pub spec fn could_be_fitted(kinds: [Size?], job: Job, advice: [Advice]) -> Bool {
+  kinds.size == job.cables.size
+    and advice.size == job.cables.size
+    and (every index, given in kinds {
+      if given is some(kind) {
+        has_passing(job, job.cables[index], advice[index].trials, kind)
+      }
+    })
+    and (every kind, damper in job.dampers { kinds.count(given => given == kind) <= damper.stock })
+}
+
+pub spec fn has_passing(job: Job, cable: Cable, trials: [Trial], kind: Size) -> Bool {
+  any trial in trials {
+    trial.placement.damper == kind and trial.meets_limits(job, cable)
+  }
 }
 
 fn advise(job: Job, cable: Cable, trials: [Trial], share: Size?) -> Advice {
+  claim identical(result.trials, trials) and result.recommended?.placement.damper == share
+  claim if result.recommended is some(chosen) {
+    chosen.meets_limits(job, cable) and any trial in trials { identical(trial, chosen) }
+  }
+
   kind = share else return Advice { trials, recommended: none }
   chosen = best_passing(job, cable, trials, kind) else panic("only a kind that passes is offered")
   Advice { trials, recommended: chosen }
@@ -54,6 +98,8 @@ fn advise(job: Job, cable: Cable, trials: [Trial], share: Size?) -> Advice {
 // Of the positions where this kind of damper passes, returns the one whose slowest decay is
 // fastest.
 pub fn best_passing(job: Job, cable: Cable, trials: [Trial], kind: Size) -> Trial? {
+  claim (result is not none) == has_passing(job, cable, trials, kind)
+
   trials
     .filter(trial => trial.placement.damper == kind and trial.passes(job, cable))
     .max_by(trial => trial.least_damping_percent())
@@ -62,6 +108,10 @@ pub fn best_passing(job: Job, cable: Cable, trials: [Trial], kind: Size) -> Tria
 // An offer's cost is the share of its damping that the cable needs, in millionths. So the cheapest
 // plan is the one with the most to spare.
 fn offers_for(job: Job, cable: Cable, trials: [Trial]) -> stock.Offers {
+  claim every kind in 0..job.dampers.size {
+    stock.has_offer(result, kind) == has_passing(job, cable, trials, kind)
+  }
+
   List.filled_by(job.dampers.size, kind => {
     best = try best_passing(job, cable, trials, kind)
     needed_share = cable.required_damping_percent / best.least_damping_percent()

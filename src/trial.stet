@@ -77,17 +77,50 @@ fn run(job: Job, cable: Cable, placement: Placement) -> Trial {
   Trial { placement, readings }
 }
 
+pub spec fn try_everything(trials: [Trial], job: Job, cable: Cable) -> Bool {
+  every kind in 0..job.dampers.size {
+    every position_m in cable.clamp_positions_m {
+      any trial in trials {
+        trial.placement.damper == kind and identical(trial.placement.position_m, position_m)
+      }
+    }
+  }
+}
+
 // Returns a trial of each damper at each position, even of a damper that's out of stock.
 pub fn run_all(job: Job, cable: Cable) -> List<Trial> {
   claim every trial in result { trial.is_complete(job, cable) }
   claim every trial in result { cable.clamp_positions_m.has(trial.placement.position_m) }
+  claim try_everything(result, job, cable)
 
-  var placements = List<Placement>()
+  parallel.map(placements(job, cable), placement => run(job, cable, placement))
+}
+
+fn placements(job: Job, cable: Cable) -> List<Placement> {
+  claim every placement in result { cable.clamp_positions_m.has(placement.position_m) }
+  claim every kind in 0..job.dampers.size { has_each(result, kind, cable.clamp_positions_m) }
+
+  var found = List<Placement>()
   for damper in 0..job.dampers.size {
-    for position_m in cable.clamp_positions_m { placements.push(Placement { damper, position_m }) }
+    invariant every kind in 0..damper { has_each(found, kind, cable.clamp_positions_m) }
+
+    for index, position_m in cable.clamp_positions_m {
+      invariant every kind in 0..damper { has_each(found, kind, cable.clamp_positions_m) }
+      invariant has_each(found, damper, cable.clamp_positions_m[..index])
+
+      found.push(Placement { damper, position_m })
+    }
   }
 
-  parallel.map(placements, placement => run(job, cable, placement))
+  found
+}
+
+spec fn has_each(placements: [Placement], kind: Int, positions_m: [Quantity]) -> Bool {
+  every position_m in positions_m {
+    any placement in placements {
+      placement.damper == kind and identical(placement.position_m, position_m)
+    }
+  }
 }
 
 pub fn Reading.decays_enough(self, cable: Cable) -> Bool {
@@ -105,7 +138,18 @@ pub fn Trial.fits_stroke(self, job: Job) -> Bool {
   @readings.all(stage => stage.all(reading => reading.fits_stroke(damper)))
 }
 
+pub spec fn Trial.meets_limits(self, job: Job, cable: Cable) -> Bool {
+  @placement.damper < job.dampers.size and every stage in @readings {
+    every reading in stage {
+      reading.damping_percent >= cable.required_damping_percent
+        and reading.stroke_mm <= job.dampers[@placement.damper].stroke_mm
+    }
+  }
+}
+
 pub fn Trial.passes(self, job: Job, cable: Cable) -> Bool {
+  claim result == @meets_limits(job, cable)
+
   @decays_enough(cable) and @fits_stroke(job)
 }
 
