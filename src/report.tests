@@ -1,0 +1,183 @@
+import ./job as jobs { Damper }
+import ./samples { changed, varied_job }
+
+// Returns each section's lines, with single spaces between the columns.
+fn sections(report: Str) -> List<List<Text>> {
+  report.split_text("\n\n")
+    .map(section => section.lines().map(line => line.words().list().join(" ")))
+}
+
+// Returns the sample's report, with a soft damper listed before its D100. At 3 m, the soft one
+// gives about 0.65% and travels 35 mm, and the D100 gives about 1.28% and travels 21 mm.
+fn with_soft_damper(required_percent: Str, soft_stroke_mm: Str, stiff_stroke_mm: Str) -> Text {
+  soft = `{"name": "soft", "coefficient_kn_s_per_m": 30, "stock": 1, "stroke_mm": `
+  source = changed(`"stroke_mm": 50`, `"stroke_mm": ` + stiff_stroke_mm)
+    .replace(`"dampers": [`, `"dampers": [` + soft + soft_stroke_mm + "}, ")
+    .replace(`percent": 1`, `percent": ` + required_percent)
+  job = jobs.read(source)
+  write(job, plan.make(job), false)
+}
+
+test "the stock table counts a cable against its own kind of damper" {
+  expect sections(with_soft_damper("1", "50", "50"))[1]
+    == ["damper used in stock", "soft 0 1", "D100 1 1"]
+  expect sections(with_soft_damper("0.5", "50", "5"))[1]
+    == ["damper used in stock", "soft 1 1", "D100 0 1"]
+}
+
+test "the best damping isn't the nearest miss if it's far over its stroke" {
+  expect with_soft_damper("1.3", "50", "50").contains("The nearest miss is D100 at 3 m.")
+  expect with_soft_damper("1.3", "50", "5").contains("The nearest miss is soft at 3 m.")
+}
+
+test "a nearest miss is judged by its own damper's stroke" {
+  roomy = with_soft_damper("1.3", "5", "50")
+  expect roomy.contains("The nearest miss is D100") and not roomy.contains("over stroke")
+
+  tight = with_soft_damper("1.3", "500", "20")
+  expect tight.contains("The nearest miss is D100") and tight.count("over stroke") == 1
+}
+
+test "a figure is rounded to its safe side, and by less than its last digit" (millionths: u32) {
+  value = F64(millionths) / 1e6 + 1e-7
+  places = each(1, 2, 3)
+  down = rounded_down(value, places).to_float() else panic("it's a number")
+  up = rounded_up(value, places).to_float() else panic("it's a number")
+  expect down < value < up and (up - down).is_near(F64(10).powi(-places), 1e-9)
+}
+
+// The rest is a plain model of the report. It shares only the rounding and the half-life, which are
+// tested by themselves.
+
+data Worst { damping_percent: F64, stroke_mm: F64, force_kn: F64 }
+
+fn worst_of(trial: Trial) -> Worst {
+  var worst = Worst { damping_percent: F64.infinity(), stroke_mm: 0.0, force_kn: 0.0 }
+  for stage in trial.readings {
+    for reading in stage {
+      worst.damping_percent = min(worst.damping_percent, reading.damping_percent)
+      worst.stroke_mm = max(worst.stroke_mm, reading.stroke_mm)
+      worst.force_kn = max(worst.force_kn, reading.force_kn)
+    }
+  }
+
+  worst
+}
+
+fn damper_of(job: Job, trial: Trial) -> Damper { job.dampers[trial.placement.damper] }
+
+fn label(job: Job, trial: Trial) -> Text {
+  "{damper_of(job, trial).name} at {trial.placement.position_m} m"
+}
+
+fn marks(cable: Cable, damper: Damper, damping_percent: F64, stroke_mm: F64) -> Text {
+  var found = List<Text>()
+  if damping_percent < cable.required_damping_percent { found.push(" too little damping") }
+  if stroke_mm > damper.stroke_mm { found.push(" over stroke") }
+  found.join(",")
+}
+
+fn model_overview(job: Job, advice: [Advice]) -> List<Text> {
+  var rows = List<Text>(), served = 0
+  for index, cable in job.cables {
+    if advice[index].recommended is some(chosen) {
+      worst = worst_of(chosen)
+      served += 1
+      rows.push(
+        "{cable.name} {damper_of(job, chosen).name} {chosen.placement.position_m} "
+          + "{rounded_down(worst.damping_percent, 3)} {cable.required_damping_percent} "
+          + "{rounded_up(worst.stroke_mm, 1)} {rounded_up(worst.force_kn, 2)}"
+      )
+    } else {
+      rows.push("{cable.name} NONE - - {cable.required_damping_percent} - -")
+    }
+  }
+
+  rows.insert(0, "cable damper clamp m damping % required % stroke mm force kN")
+  rows.insert(
+    0,
+    "Dampers for {served} of {job.cables.size.with_noun("cable", "cables")}, "
+      + "with the worst figures of any mode at any stage:",
+  )
+
+  rows
+}
+
+fn model_readings(heading: Text, job: Job, cable: Cable, trial: Trial) -> List<Text> {
+  var lines: List<Text> = [
+    heading,
+    "stage tension kN mode Hz damping % halves in s stroke mm force kN",
+  ]
+
+  for stage, name in job.stages {
+    for mode in 1..=job.modes {
+      reading = trial.readings[stage][mode - 1]
+      start = if mode == 1 { "{name} {cable.tensions_kn[stage]} " } else { "" }
+      lines.push(
+        "{start}{mode} {reading.frequency_hz.to_fixed(2)} "
+          + "{rounded_down(reading.damping_percent, 3)} {half_life(reading)} "
+          + "{rounded_up(reading.stroke_mm, 1)} {rounded_up(reading.force_kn, 2)}"
+          + marks(cable, damper_of(job, trial), reading.damping_percent, reading.stroke_mm)
+      )
+    }
+  }
+
+  lines
+}
+
+// It's 1 or less for a trial that passes.
+fn miss_factor(job: Job, cable: Cable, trial: Trial) -> F64 {
+  worst = worst_of(trial)
+  max(
+    cable.required_damping_percent / worst.damping_percent,
+    worst.stroke_mm / damper_of(job, trial).stroke_mm,
+  )
+}
+
+fn model_cable(job: Job, cable: Cable, advice: Advice) -> List<Text> {
+  if advice.recommended is some(chosen) {
+    heading = "{cable.name}: fit {label(job, chosen)} from the anchor."
+    return model_readings(heading, job, cable, chosen)
+  }
+
+  passing = advice.trials
+    .filter(trial => miss_factor(job, cable, trial) <= 1.0)
+    .sorted_by(trial => (trial.placement.damper, -worst_of(trial).damping_percent))
+  if passing.is_empty() {
+    nearest = advice.trials.sorted_by(trial => miss_factor(job, cable, trial))[0]
+    heading = "{cable.name}: NO DAMPER passes. The nearest miss is {label(job, nearest)}."
+    return model_readings(heading, job, cable, nearest)
+  }
+
+  best_of_each = passing.chunks_by(trial => trial.placement.damper).map(kind => label(job, kind[0]))
+  [
+    "{cable.name}: NO DAMPER is left in stock for it. One more would do: "
+      + "{best_of_each.join(", or ")}.",
+  ]
+}
+
+fn model_trial(job: Job, cable: Cable, trial: Trial) -> Text {
+  worst = worst_of(trial)
+  damper = damper_of(job, trial)
+  "{damper.name} {trial.placement.position_m} {rounded_down(worst.damping_percent, 3)} "
+    + "{rounded_up(worst.stroke_mm, 1)} {rounded_up(worst.force_kn, 2)}"
+    + marks(cable, damper, worst.damping_percent, worst.stroke_mm)
+}
+
+test "the report of any job says just what's in its plan" (seed: u64) {
+  job = varied_job(seed)
+  advice = plan.make(job)
+  printed = sections(write(job, advice, true))
+  expect printed.size == 2 + 2 * job.cables.size
+  expect printed[0] == model_overview(job, advice)
+  expect printed[1][1..] == job.dampers.map(damper => {
+    "{damper.name} {printed[0].count(row => row.contains(" {damper.name} "))} {damper.stock}"
+  })
+
+  for index, cable in job.cables {
+    expect printed[2 + 2 * index] == model_cable(job, cable, advice[index])
+    tried = printed[3 + 2 * index]
+    expect tried[0] == "All that was tried on {cable.name}:"
+    expect tried[2..] == advice[index].trials.map(trial => model_trial(job, cable, trial))
+  }
+}
