@@ -2,6 +2,7 @@ import json
 import ./exact
 import ./job as jobs { Damper }
 import ./samples { changed, one_cable, varied_job }
+import ./trial { Placement, Reading }
 
 // Says what's recommended for each cable, as in "D100 at 3".
 fn summary(source: Str) -> List<Text> {
@@ -80,4 +81,87 @@ test "the better damper goes to the cable that can't do without it" {
   expect summary(job_text([easy, hard], dampers)) == ["weak at 3", "good at 3"]
   expect summary(job_text([hard, easy], dampers)) == ["good at 3", "weak at 3"]
   expect summary(job_text([hard, sample_cable("twin", 1.1)], dampers)) == ["good at 3", "nothing"]
+}
+
+// Returns a made-up trial of the sample's damper, with one stage and these modes.
+fn trial_with(position_m: F64, damping_percents: [F64]) -> Trial {
+  readings = damping_percents.map(damping_percent => {
+    Reading { frequency_hz: 1.0, damping_percent, stroke_mm: 1.0, force_kn: 1.0 }
+  })
+
+  Trial { placement: Placement { damper: 0, position_m }, readings: [readings] }
+}
+
+test "the best position is the one whose weakest mode is damped most" {
+  job = jobs.read(one_cable)
+  trials = [trial_with(1.0, [9.0, 1.5]), trial_with(2.0, [2.0, 2.0]), trial_with(3.0, [1.9, 9.0])]
+  expect best_passing(job, job.cables[0], trials, 0)?.placement.position_m == 2.0
+}
+
+// Returns the cable's required damping over the least that it's given, if the placement will do.
+fn needed_share(job: Job, cable: Cable, placement: Placement) -> F64? {
+  var share = 0.0
+  for tension in cable.tensions_kn {
+    for mode in 1..=job.modes {
+      reading = simulate_mode(job, cable, placement, tension, mode)
+      if reading.stroke_mm > job.dampers[placement.damper].stroke_mm { return none }
+      share = max(share, cable.required_damping_percent / reading.damping_percent)
+    }
+  }
+
+  if share <= 1.0 { share } else { none }
+}
+
+data Choice { damper: Size, share: F64 }
+
+// Tries every way, and returns the fewest cables left out, and the least total share with that
+// many.
+fn best_by_search(choices: [List<Choice>], left: [Int]) -> (Int, F64) {
+  first = choices.first() else return (0, 0.0)
+  (left_out, total) = best_by_search(choices[1..], left)
+  var best = (left_out + 1, total)
+  for choice in first {
+    if left[choice.damper] == 0 { continue }
+    var remaining = copy left
+    remaining[choice.damper] -= 1
+    rest = best_by_search(choices[1..], remaining)
+    if rest.0 < best.0 or (rest.0 == best.0 and rest.1 + choice.share < best.1) {
+      best = (rest.0, rest.1 + choice.share)
+    }
+  }
+
+  best
+}
+
+test "no other plan serves more cables, or as many with more to spare" (seed: u64) {
+  job = varied_job(seed)
+  advice = make(job)
+  var choices = List<List<Choice>>(), left_out = 0, total = 0.0
+  for index, cable in job.cables {
+    choices.push([])
+    for damper in 0..job.dampers.size {
+      for position_m in cable.clamp_positions_m {
+        share = needed_share(job, cable, Placement { damper, position_m }) else continue
+        choices[index].push(Choice { damper, share })
+      }
+    }
+
+    if advice[index].recommended is some(chosen) {
+      total += needed_share(job, cable, chosen.placement) else panic("it was recommended")
+    } else {
+      left_out += 1
+    }
+  }
+
+  best = best_by_search(choices, job.dampers.map(damper => Int(damper.stock)))
+  expect left_out == best.0
+
+  // The plan rounds each share to a millionth.
+  expect total.is_near(best.1, 1e-6 * F64(job.cables.size))
+}
+
+test "a small difference in what's needed decides who gets the last damper" {
+  dampers = jobs.read(one_cable).dampers
+  expect summary(job_text([sample_cable("a", 1.0001), sample_cable("b", 1.0)], dampers))
+    == ["nothing", "D100 at 3"]
 }
