@@ -1,4 +1,4 @@
-import ./samples { changed, one_cable }
+import ./samples { changed, one_cable, varied_job }
 
 fn refusal(source: Str) -> Text {
   _ = read(source) catch e { return e.message }
@@ -9,6 +9,23 @@ test "a job is read" {
   job = read(one_cable)
   expect job.stages == ["before", "during"] and job.modes == 2 and job.segments == 40
   expect job.cables[0].tensions_kn == [2000.0, 3125.0] and job.dampers[0].stock == 1
+}
+
+test "a job keeps every number that was entered" (seed: u64, stock: Size, size: Quantity) {
+  varied = varied_job(seed)
+  file = JobFile {
+    stages: varied.stages,
+    modes: varied.modes,
+    cables: varied.cables.map(cable => Cable { ..cable, amplitude_mm: size }),
+    dampers: varied.dampers.map(damper => Damper { ..damper, stroke_mm: size, stock }),
+    segments: 77,
+    time_step_s: 1e-5,
+  }
+
+  job = read(json.encode(file))
+  expect job.stages == file.stages and job.modes == file.modes
+  expect job.cables == file.cables and job.dampers == file.dampers
+  expect job.segments == 77 and job.time_step_s == 1e-5
 }
 
 test "the chain is fine enough for the highest mode" {
@@ -145,4 +162,34 @@ test "a refusal suggests the limit itself, if that has three digits" {
   source = changed(`"segments": 40,`, "").replace(`"length_m": 100`, `"length_m": 41`)
   expect refusal(with_step(source.replace("3125", "2000"), "0.00206"))
     .ends_with("0.00205 s or less")
+}
+
+test "a refusal names the tightest cable and stage, and a step that's just within it" (seed: u64) {
+  job = varied_job(seed)
+  var limit_s = F64.infinity(), reason = ""
+  for cable in job.cables {
+    for stage, tension in cable.tensions_kn {
+      whole_crossing_s = cable.length_m * (cable.mass_kg_per_m / (1000.0 * tension)).sqrt()
+      if whole_crossing_s / F64(job.segments) < limit_s {
+        limit_s = whole_crossing_s / F64(job.segments)
+        reason = "cable {cable.name}: a time step of 9 s is too long for {tension} kN, "
+          + "in stage \"{job.stages[stage]}\": use "
+      }
+    }
+  }
+
+  source = json.encode(JobFile {
+    stages: job.stages,
+    modes: job.modes,
+    cables: job.cables,
+    dampers: job.dampers,
+    segments: job.segments,
+    time_step_s: 9.0,
+  })
+
+  message = refusal(source)
+  expect message.starts_with(reason)
+  suggested = message.trim_prefix(reason).trim_suffix(" s or less")
+  expect (suggested.to_float() else panic("it's a number")) > 0.99 * limit_s
+  expect refusal(source.replace(`"time_step_s":9`, `"time_step_s":` + suggested)) == "accepted"
 }

@@ -62,6 +62,14 @@ test "the time step and the number of segments hardly change a reading" {
   expect (other.greatest_force_kn() / usual.greatest_force_kn()).is_near(1.0, 0.01)
 }
 
+// Waves cross a segment in 0.0125 s at 2,000 kN, and in 0.01 s at 3,125 kN.
+test "the job's time step is the one that's simulated, at every stage" {
+  job = jobs.read(changed(`"segments": 40`, `"segments": 40, "time_step_s": 0.005`))
+  (tension, share) = each((2000.0, 0.4), (3125.0, 0.5))
+  setup = setup_for(job, job.cables[0], Placement { damper: 0, position_m: 3.0 }, tension)
+  expect setup.time_step.is_near(share, 1e-12)
+}
+
 test "one bad reading fails a trial, wherever it is, and one right at the limits doesn't" {
   job = jobs.read(one_cable)
   limit = Reading { frequency_hz: 1.0, damping_percent: 1.0, stroke_mm: 50.0, force_kn: 1.0 }
