@@ -165,3 +165,13 @@ test "a small difference in what's needed decides who gets the last damper" {
   expect summary(job_text([sample_cable("a", 1.0001), sample_cable("b", 1.0)], dampers))
     == ["nothing", "D100 at 3"]
 }
+
+// A clamp at 3 m gives about 1.28%, and one at 1 m about 0.24%.
+test "the last damper goes to the cable that needs the smaller share of it" {
+  dampers = jobs.read(one_cable).dampers
+  far = sample_cable("far", 0.6)
+  near = Cable { ..sample_cable("near", 0.2), clamp_positions_m: [1.0] }
+  expect summary(job_text([far, near], dampers)) == ["D100 at 3", "nothing"]
+  expect summary(job_text([far, Cable { ..near, required_damping_percent: 0.1 }], dampers))
+    == ["nothing", "D100 at 1"]
+}
