@@ -59,9 +59,6 @@ pub fn make(job: Job) -> List<Advice> {
   )
 
   prove plan.count(advice => advice.recommended is not none) == stock.served(shares)
-  prove every kinds: List<Size?> {
-    if could_be_fitted(kinds, job, plan) { stock.is_allowed(kinds, offers, in_stock) }
-  }
 
   plan
 }

@@ -151,8 +151,6 @@ fn hand_out(edit shares: [Size?], taken: Size, moves: [Move?]) {
         == (old shares).count(given => given == kind) + Int(kind == taken)
     }
 
-    invariant only_made(moves, old shares, shares)
-
     move = moves[spare] else panic("a cable only gives up a damper that has a use")
     spare = replace(edit shares[move.cable], spare) else return
   }

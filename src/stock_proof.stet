@@ -36,8 +36,10 @@ proof fn uses_no_more(other: [Size?], shares: [Size?], moves: [Move?], limit: In
 
   if limit > 0 {
     uses_no_more(other, shares, moves, limit - 1)
+
+    // The last kind adds its own count to each side.
     one_more_kind(other, moves, limit - 1)
-    one_more_kind(shares, moves, limit - 1)
+    one_more_kind(shares, moves, limit - 1)  // This is the side that's no smaller.
   }
 }
 

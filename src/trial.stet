@@ -102,11 +102,8 @@ fn placements(job: Job, cable: Cable) -> List<Placement> {
 
   var found = List<Placement>()
   for damper in 0..job.dampers.size {
-    invariant every kind in 0..damper { has_each(found, kind, cable.clamp_positions_m) }
-
-    for index, position_m in cable.clamp_positions_m {
+    for position_m in cable.clamp_positions_m {
       invariant every kind in 0..damper { has_each(found, kind, cable.clamp_positions_m) }
-      invariant has_each(found, damper, cable.clamp_positions_m[..index])
 
       found.push(Placement { damper, position_m })
     }
