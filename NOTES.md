@@ -17,13 +17,16 @@ The spec is a short brief, so these were decided here. The first three change wh
    stage.
 2. A damper that's recommended never runs out of stroke, in any tested mode at any stage.
 3. I'm never told to fit more dampers of a kind than I have.
-4. A time step that's too long for the highest tension is refused, and no other is.
+4. A time step that's too long for the highest tension is refused, and no other is, within the
+   range that every quantity has.
 5. The decay, force and stroke that I'm shown are those of a taut cable, and not artifacts of the
    simulation.
 6. As many cables get a damper as my stock allows, and I'm told of each one that doesn't.
 
 ## Other rules that a user would notice
 - A reading exactly at the required damping, or exactly at the stroke, passes. No margin is added.
+- A time step or a clamp position that's exactly at its limit is accepted. To allow for rounding, so
+  is one that's over by up to one part in 10^13.
 - Each kind of damper is placed where its weakest mode, at its worst stage, is damped most.
 - Of the plans that serve the most cables, the one with the most to spare is chosen: the least total
   of required damping over damping given. So when stock is short, it's usually the hardest cables

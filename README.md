@@ -47,17 +47,29 @@ cable with less damping than this,** so allow for them in the damping that you r
 ## What's proved, and what isn't
 Proved, for every job that gets a plan:
 - In the simulation, a recommended damper gives the required damping within its stroke, for every
-  tested mode at every stage. Its position is one that you listed.
-- No accepted job has a time step in which a wave crosses more than one segment (to within
-  rounding), on any cable at any stage. The check of the time step refuses no other.
-
-Checked on every run, which stops if it doesn't hold:
+  tested mode at every stage. Its position is one that you listed, and its stroke is scaled to that
+  cable's own amplitude.
 - No more dampers are assigned than are in stock.
+- Every damper is tried at every position. No other choice among those that pass would serve more
+  cables from your stock.
+- No accepted job has a time step in which a wave crosses more than one segment (to one part in
+  10^12), on any cable at any stage. The check of the time step refuses no step that's within that
+  one segment, even one right at the limit.
+- An accepted job has a stage and a cable, and no two of its stages, cables or dampers share a name.
+
+The proofs begin with the job as it was read, take the simulation's readings as given, and end with
+the plan before it's printed. They don't say that a run finishes, or that it can't stop with an
+internal error.
 
 Only tested:
 - The simulation itself. Damping, frequency, stroke and force agree with the exact solution for a
-  taut string to 3%, in modes 1 to 10, and the error may be on either side. The chain loses just the
-  energy that the damper absorbs. Real units are compared with the usual design formulas.
-- That a damper is recommended whenever one can be, and that as many cables are served as the stock
-  allows. The sharing is compared with a search of every way to do it.
-- Reading the job, the other refusals, and the printed report.
+  taut string to 3%, and the error may be on either side. That's tested in modes 1 to 10, and in a
+  sample of higher ones up to 100. Higher modes are accepted, but the tests don't reach them. (Runs
+  by hand of modes 200, 800 and 1,000 were within 3% too.) The chain loses just the energy that the
+  damper absorbs.
+- The conversion to real units. Generated jobs' readings and recommendations are compared with the
+  exact solution, and one job's readings with the usual design formulas.
+- That each damper is at its best position, and the plan is the one with the most to spare. Small
+  plans are compared with a search of every choice, and larger sharings with a library's.
+- The printed report, including the nearest miss. It's compared with a plain model of it.
+- Reading the job, the other refusals, and the time step that a refusal suggests.
