@@ -99,6 +99,13 @@ test "two cables can't have the same name, wherever they are in the list" {
   expect refusal(with_cables(["C2", "C3", twin])) == "two cables are named {twin}"
 }
 
+// A zero-width space and a no-break space both come along with text that's pasted from a catalog.
+test "a character that can't be seen doesn't make a name, or a different name" {
+  expect refusal(with_cables(["C\u{200b}1"])).starts_with("two cables are named C")
+  expect refusal(with_cables(["C 2", "C\u{a0}2"])).starts_with("two cables are named C")
+  expect refusal(changed("C1", "\u{200b}")).contains("must not be blank")
+}
+
 test "a cable may share its name with a stage or a damper" {
   expect refusal(with_cables(["during", "D100"])) == "accepted"
 }
