@@ -106,6 +106,41 @@ test "a character that can't be seen doesn't make a name, or a different name" {
   expect refusal(changed("C1", "\u{200b}")).contains("must not be blank")
 }
 
+// Returns every character that has a Unicode property, as a text of its own.
+fn characters_with(property: Str) -> List<Text> {
+  bounds = unicode.property_ranges(property) else panic("Unicode has that property")
+  var found = List<Text>()
+  for range in bounds.chunks(2) {
+    for code in range[0]..=range[1] {
+      found.push("{Char.of(u32(code)) else panic("it's a character")}")
+    }
+  }
+
+  found
+}
+
+test "names that print alike are never both accepted, and none prints as a blank" {
+  template = with_cables(["FIRST", "SECOND"]).replace("FIRST", "A 1")
+  expect refusal(template) == "accepted"
+  for unseen in characters_with("Default_Ignorable_Code_Point") {
+    for name in ["{unseen}A 1", "A{unseen} 1", "A {unseen} 1", "A 1 {unseen}", " {unseen} "] {
+      expect refusal(template.replace(`"SECOND"`, json.encode(name))) != "accepted"
+    }
+  }
+
+  for space in characters_with("White_Space") {
+    for name in ["A{space}1", "A {space}1", "{space}"] {
+      expect refusal(template.replace(`"SECOND"`, json.encode(name))) != "accepted"
+    }
+  }
+}
+
+// The last is Persian, which is spelled with a joiner.
+test "names that print differently are accepted, and kept as they were entered" {
+  name = each("A1", "A-1", "A 11", "Á 1", "A 1′", "斜拉索 1", " B\u{a0}1", "کابل\u{200c}ها")
+  expect read(with_cables(["A 1", name])).cables[2].name == name
+}
+
 test "a cable may share its name with a stage or a damper" {
   expect refusal(with_cables(["during", "D100"])) == "accepted"
 }
