@@ -37,4 +37,6 @@ The spec is a short brief, so these were decided here. The first three change wh
 - Every quantity lies between 1e-9 and 1e9 of its unit, so a slack cable is refused. `modes` is at
   most 65,535 and `segments` at most 2^32, which are both far more than could be run.
 - A job needs a stage and a cable, and each cable a clamp position. An unknown field is refused.
-- Two stages, cables or dampers can't have the same name, even in different case.
+- Two stages, cables or dampers can't have the same name. Case, the kind or width of a space, and
+  characters that can't be seen don't make a name different. Letters of two alphabets that look
+  alike, such as a Latin and a Cyrillic A, do.

@@ -12,7 +12,14 @@ pub type Name = Text where is_name(it), "must not be blank, or hold control char
 pub type Modes = Int where 1 <= it <= 65_535
 
 fn is_name(text: Str) -> Bool {
-  not unicode.trim(text).is_empty() and not text.chars.any(c => c.is_unsafe_to_print())
+  not name_key(text).is_empty() and not text.chars.any(c => c.is_unsafe_to_print())
+}
+
+// Names have the same key if they differ only in case, in the kind or width of their spaces, or in
+// characters that can't be seen.
+fn name_key(name: Str) -> Text {
+  visible = Text.from_chars(name.chars.filter(c => not unicode.is_default_ignorable(c)))
+  unicode.name_key(unicode.words(visible).join(" "))
 }
 
 pub data Cable is Json {
@@ -53,7 +60,7 @@ pub type Job {
   claim not @stages.is_empty() and not @cables.is_empty()
   claim every cable in @cables { cable.tensions_kn.size == @stages.size }
 
-  // A name in the report never stands for two things.
+  // No two stages, cables or dampers share a name.
   claim are_distinct(@stages)
   claim are_distinct(@cables.map(cable => cable.name))
   claim are_distinct(@dampers.map(damper => damper.name))
@@ -63,9 +70,7 @@ pub type Job {
 
 spec fn are_distinct(names: [Name]) -> Bool {
   every later in 0..names.size {
-    every earlier in 0..later {
-      unicode.name_key(names[earlier]) != unicode.name_key(names[later])
-    }
+    every earlier in 0..later { name_key(names[earlier]) != name_key(names[later]) }
   }
 }
 
@@ -158,9 +163,7 @@ fn check_names(kind: Str, names: [Name]) {
 
   var seen = Set<Text>()
   for name in names {
-    if not seen.add(unicode.name_key(name)) {
-      fail Refusal { message: "two {kind} are named {name}" }
-    }
+    if not seen.add(name_key(name)) { fail Refusal { message: "two {kind} are named {name}" } }
   }
 }
 
