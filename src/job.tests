@@ -78,6 +78,13 @@ test "a clamp that's exactly at the limit is accepted, however it rounds" {
   }
 }
 
+test "a refused clamp isn't given advice that can't be followed" {
+  // This one was measured from the cable's other end.
+  expect refusal(changed("[1, 3]", "[97]").replace(`"modes": 2`, `"modes": 1`))
+    == "cable C1: a clamp at 97 m is too far from the anchor to measure mode 1: keep within 20 m"
+  expect refusal(changed(`"modes": 2`, `"modes": 4999`)).contains("keep within 0.008 m")
+}
+
 test "names tell things apart, and can't disturb a terminal" {
   expect refusal(changed("during", "Before")) == "two stages are named Before"
   twin = `{"name": "d100", "coefficient_kn_s_per_m": 1, "stroke_mm": 1, "stock": 1}`
