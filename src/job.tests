@@ -85,6 +85,34 @@ test "a refused clamp isn't given advice that can't be followed" {
   expect refusal(changed(`"modes": 2`, `"modes": 4999`)).contains("keep within 0.008 m")
 }
 
+fn with_clamp(length_m: F64, modes: Modes, position_m: F64) -> Text {
+  changed(`"segments": 40,`, "")
+    .replace(`"modes": 2`, "\"modes\": {modes}")
+    .replace(`"length_m": 100`, "\"length_m\": {length_m}")
+    .replace("[1, 3]", "[{position_m}]")
+}
+
+type Millimeters = Int where 1 <= it <= 2_000_000
+type Percent = Int where 1 <= it <= 100
+
+test "all the advice in a clamp's refusal works, and none that would work is left out" (
+  millimeters: Millimeters,
+  modes: Modes,
+  percent: Percent,
+) {
+  length_m = F64(millimeters) / 1000.0
+  position_m = length_m * F64(percent) / 100.0
+  message = refusal(with_clamp(length_m, modes, position_m))
+  if message == "accepted" { return }
+
+  (_, some(advice)) = message.cut_text("keep within ") else panic("it gives the limit")
+  limit_m = advice.cut(' ').0.to_float() else panic("it's a number")
+  expect refusal(with_clamp(length_m, modes, limit_m)) == "accepted"
+  expect refusal(with_clamp(length_m, modes, 1.01 * limit_m)) != "accepted"
+  expect advice.contains("fewer modes")
+    == (refusal(with_clamp(length_m, 1, position_m)) == "accepted")
+}
+
 test "names tell things apart, and can't disturb a terminal" {
   expect refusal(changed("during", "Before")) == "two stages are named Before"
   twin = `{"name": "d100", "coefficient_kn_s_per_m": 1, "stroke_mm": 1, "stock": 1}`
