@@ -174,16 +174,22 @@ fn check_cable(cable: Cable, stage_count: Size, modes: Modes) {
   }
 
   if cable.clamp_positions_m.is_empty() { fail cable.refusal("it has no clamp positions") }
-  farthest = decay.farthest_clamp(modes)
   for position in cable.clamp_positions_m {
-    if position / cable.length_m > farthest {
-      farthest_m = (farthest * cable.length_m * 100.0).floor() / 100.0
-      fail cable.refusal(
-        "a clamp at {position} m is too far from the anchor to measure mode {modes}: "
-          + "keep within {farthest_m} m, or test fewer modes"
-      )
-    }
+    if not cable.allows_clamp(position, modes) { fail cable.clamp_refusal(position, modes) }
   }
+}
+
+fn Cable.allows_clamp(self, position_m: Quantity, modes: Modes) -> Bool {
+  position_m / @length_m <= decay.farthest_clamp(modes)
+}
+
+fn Cable.clamp_refusal(self, position_m: Quantity, modes: Modes) -> Refusal {
+  farthest_m = round_down(decay.farthest_clamp(modes) * @length_m, significant_digits: 4)
+  or_else = if @allows_clamp(position_m, 1) { ", or test fewer modes" } else { "" }
+  @refusal(
+    "a clamp at {position_m} m is too far from the anchor to measure mode {modes}: "
+      + "keep within {farthest_m} m{or_else}"
+  )
 }
 
 fn Cable.refusal(self, reason: Str) -> Refusal { Refusal { message: "cable {@name}: {reason}" } }
@@ -209,7 +215,7 @@ fn step_refusal(step_s: Quantity, file: JobFile, segments: chain.Segments) -> Re
     else panic("a job has cables")
   tension = cable.highest_tension_kn()
   stage = cable.tensions_kn.find(tension) else panic("the highest tension is one of them")
-  longest = round_down_to_three_digits(cable.longest_step_s(tension, segments))
+  longest = round_down(cable.longest_step_s(tension, segments), significant_digits: 3)
   cable.refusal(
     "a time step of {step_s} s is too long for {tension} kN, in stage \"{file.stages[stage]}\": "
       + "use {longest} s or less"
@@ -218,9 +224,9 @@ fn step_refusal(step_s: Quantity, file: JobFile, segments: chain.Segments) -> Re
 
 fn Cable.highest_tension_kn(self) -> Quantity { @tensions_kn.max() else panic("a job has stages") }
 
-fn round_down_to_three_digits(value: F64) -> F64 {
+fn round_down(value: F64, significant_digits: Int) -> F64 {
   var (digits, exponent) = value.decimal_digits() else panic("the value is finite")
-  while digits >= 1000 {
+  while digits >= u64(10).pow(significant_digits) {
     digits /= 10
     exponent += 1
   }
