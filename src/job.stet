@@ -133,6 +133,20 @@ const least_default_segments = 100
 
 pub fn read(source: [u8]) -> Job {
   file = json.decode_strict<JobFile>(source) catch e { fail Refusal { message: "{e}" } }
+  accept(file)
+}
+
+fn accept(file: JobFile) -> Job {
+  // The job is the one that was entered, so what's claimed of a Job is true of its file too.
+  claim if succeeds {
+    result.stages == file.stages
+      and result.modes == file.modes
+      and identical(result.cables, file.cables)
+      and identical(result.dampers, file.dampers)
+      and identical(result.time_step_s, file.time_step_s)
+      and (file.segments is none or file.segments == result.segments)
+  }
+
   if file.stages.is_empty() { fail Refusal { message: "there are no stages" } }
   if file.cables.is_empty() { fail Refusal { message: "there are no cables" } }
   check_names("stages", file.stages)
