@@ -60,6 +60,10 @@ pub type Job {
   claim not @stages.is_empty() and not @cables.is_empty()
   claim every cable in @cables { cable.tensions_kn.size == @stages.size }
 
+  // Every mode can be measured, at every clamp position.
+  claim @segments >= decay.segments_per_mode * @modes
+  claim every cable in @cables { cable.has_measurable_clamps(@modes) }
+
   // No two stages, cables or dampers share a name.
   claim are_distinct(@stages)
   claim are_distinct(@cables.map(cable => cable.name))
@@ -67,6 +71,12 @@ pub type Job {
 
   // No job has a time step that's too long for any cable at any stage.
   claim if @time_step_s is some(step) { waves_cross_at_most(1.0 + 1e-12, step, @cables, @segments) }
+
+spec fn Cable.has_measurable_clamps(self, modes: Modes) -> Bool {
+  not @clamp_positions_m.is_empty() and every position_m in @clamp_positions_m {
+    position_m / @length_m <= decay.farthest_clamp(modes)
+  }
+}
 
 spec fn are_distinct(names: [Name]) -> Bool {
   every later in 0..names.size {
@@ -182,6 +192,8 @@ fn check_names(kind: Str, names: [Name]) {
 }
 
 fn check_cable(cable: Cable, stage_count: Size, modes: Modes) {
+  claim succeeds == (cable.tensions_kn.size == stage_count and cable.has_measurable_clamps(modes))
+
   if cable.tensions_kn.size != stage_count {
     tensions = cable.tensions_kn.size.with_noun("tension", "tensions")
     fail cable.refusal("it has {tensions} for {stage_count.with_noun("stage", "stages")}")
