@@ -52,9 +52,10 @@ fn setup_for(job: Job, cable: Cable, placement: Placement, tension_kn: Quantity)
 
 // Returns the time step as a share of the longest stable one.
 fn step_share(time_step_s: Quantity?, crossing_s: F64) -> F64 {
-  step_s = time_step_s else return default_step_share
-
   // A job's step can be over the limit by a rounding error, but by no more.
+  require if time_step_s is some(given_s) { given_s / crossing_s <= 1.0 + 1e-12 }
+
+  step_s = time_step_s else return default_step_share
   min(step_s / crossing_s, 1.0)
 }
 

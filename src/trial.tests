@@ -70,6 +70,24 @@ test "the job's time step is the one that's simulated, at every stage" {
   expect setup.time_step.is_near(share, 1e-12)
 }
 
+type Thousandths = Int where 1 <= it <= 1000
+
+// A finer chain or a shorter step changes a reading so little that no other test would miss it.
+test "the chain has the job's segments, time step and clamp, whatever they are" (
+  more_segments: u16,
+  step: Thousandths,
+  reach: Thousandths,
+) {
+  segments = 40 + Int(more_segments)
+  share = F64(step) / 1000.0
+  step_s = share * 100.0 / F64(segments) / 250.0
+  job = jobs.read(changed(`"segments": 40`, "\"segments\": {segments}, \"time_step_s\": {step_s}"))
+  position_m = 13.0 * F64(reach) / 1000.0
+  setup = setup_for(job, job.cables[0], Placement { damper: 0, position_m }, 3125.0)
+  expect setup.segments == segments and setup.time_step.is_near(share, 1e-12)
+  expect setup.clamp.is_near(position_m / 100.0, 1e-12)
+}
+
 test "one bad reading fails a trial, wherever it is, and one right at the limits doesn't" {
   job = jobs.read(one_cable)
   limit = Reading { frequency_hz: 1.0, damping_percent: 1.0, stroke_mm: 50.0, force_kn: 1.0 }
