@@ -1,6 +1,6 @@
 // These tests run the real main on a simulated machine.
 import server/scenarios { CommandResult, run_command, start_command }
-import ./samples { changed, one_cable }
+import ./samples { changed, job_text, one_cable }
 
 // Its figures are checked against the design formulas in trial.tests.
 const one_cable_report: Str = embed "../test/one_cable.out"
@@ -37,6 +37,25 @@ test "a cable that's left out by the stock is named, with what would do" with sc
     expect ran.stdout.ends_with(
       "\nC1: NO DAMPER is left in stock for it. One more would do: D100 at 3 m.\n"
     )
+  })
+}
+
+test "the exit code is 1 if any cable is left out, wherever it is in the job" with scenarios {
+  required_percents = [each(1.0, 9.0), each(1.0, 9.0), each(1.0, 9.0)]
+  sample = job.read(one_cable)
+  cables = List.filled_by(3, index => {
+    job.Cable {
+      ..sample.cables[0],
+      name: "C{index}",
+      required_damping_percent: required_percents[index],
+    }
+  })
+
+  source = job_text(cables, [job.Damper { ..sample.dampers[0], stock: 3 }])
+  with_tool(() => {
+    ran = run_command("-", input: source)
+    expect ran.stdout.count("NO DAMPER") == required_percents.count(percent => percent == 9.0)
+    expect ran.exit_code == if required_percents.has(9.0) { 1 } else { 0 }
   })
 }
 

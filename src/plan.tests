@@ -1,7 +1,6 @@
-import json
 import ./exact
 import ./job as jobs { Damper }
-import ./samples { changed, one_cable, varied_job }
+import ./samples { changed, job_text, one_cable, varied_job }
 import ./trial { Placement, Reading }
 
 // Says what's recommended for each cable, as in "D100 at 3".
@@ -62,11 +61,6 @@ test "nothing is recommended from an empty shelf" {
 
 fn sample_cable(name: Str, required_damping_percent: F64) -> Cable {
   Cable { ..jobs.read(one_cable).cables[0], name, required_damping_percent }
-}
-
-fn job_text(cables: List<Cable>, dampers: List<Damper>) -> Text {
-  `{"stages": ["1", "2"], "modes": 2, "segments": 40, `
-    + "\"cables\": {json.encode(cables)}, \"dampers\": {json.encode(dampers)}}"
 }
 
 test "the better damper goes to the cable that can't do without it" {

@@ -14,6 +14,12 @@ pub fn changed(from: Str, to: Str) -> Text {
   one_cable.replace(from, to)
 }
 
+// Returns a job of two stages and two modes.
+pub fn job_text(cables: List<Cable>, dampers: List<Damper>) -> Text {
+  `{"stages": ["1", "2"], "modes": 2, "segments": 40, `
+    + "\"cables\": {json.encode(cables)}, \"dampers\": {json.encode(dampers)}}"
+}
+
 // Returns a small, realistic job in which no two numbers are alike, so that using one in place of
 // another shows. The limits are such that some trials pass and some fail.
 pub fn varied_job(seed: u64) -> Job {
