@@ -46,6 +46,24 @@ test "a figure is rounded to its safe side, and by less than its last digit" (mi
   expect down < value < up and (up - down).is_near(F64(10).powi(-places), 1e-9)
 }
 
+type Hundredths = Int where 1 <= it <= 1000
+
+// A long stay's slowest mode is well under 1 Hz.
+test "a swing has just halved by the time that's shown, at any frequency and damping" (
+  frequency: Hundredths,
+  damping: Hundredths,
+) {
+  frequency_hz = F64(frequency) / 100.0
+  damping_percent = F64(damping) / 100.0
+  shown = half_life(Reading { frequency_hz, damping_percent, stroke_mm: 0.0, force_kn: 0.0 })
+  left_after_a_second = (-math.tau * frequency_hz * damping_percent / 100.0).exp()
+  if shown.to_float() is some(seconds) {
+    expect left_after_a_second.pow(seconds) <= 0.5 < left_after_a_second.pow(seconds - 0.1)
+  } else {
+    expect shown == "over 3600" and left_after_a_second.pow(3600.0) > 0.5
+  }
+}
+
 // The rest is a plain model of the report. It shares only the rounding and the half-life, which are
 // tested by themselves.
 
