@@ -1,7 +1,7 @@
 # Notes
 
 ## Open questions about the spec
-The spec is a short brief, so these were decided here. The first three change what is recommended.
+The spec is a short brief, so these were decided here. All but 4 and 6 change what is recommended.
 
 1. **How hard does the wind shake a cable?** Stroke and force depend on it, and the spec doesn't
    say. The contractor enters an amplitude for each cable, and every mode is taken to reach it.
@@ -11,6 +11,19 @@ The spec is a short brief, so these were decided here. The first three change wh
    whole job, so a damper in stock serves one cable.
 4. **In what unit is the required decay?** It's a damping ratio, in percent of critical damping, and
    each cable has its own.
+5. **Should a damper have to pass by a margin?** It doesn't, since the spec goes by what the chain
+   measures. But the chain can show about 2% more damping, or 1% less stroke, than an exact cable.
+   Take 100 m of 50 kg/m at 2,000 kN, 5 modes, and 25 kN·s/m at 6.5 m. It reads 2.623% and is
+   recommended where 2.62% is required, though the exact figure is 2.599%. A margin of 3% would stop
+   that, and would turn down some dampers that are just good enough.
+6. **Should a job that's too large to run be refused?** It isn't, since the spec gives no size. Time
+   goes with the square of `segments`, and with 1 / `time_step_s`. A job of 8 simulations takes 15
+   seconds with 16,000 segments, and would take about an hour with a step of 1e-9 s. It prints
+   nothing meanwhile. With billions of segments it runs out of memory. The alternative is a limit on
+   the work, or a warning with an estimate.
+7. **Should one clamp that's too far out refuse the whole job?** It does. The limit is 0.4 × length
+   / (`modes` + 1), which is 3.6% of the length for 10 modes and 1.9% for 20, so a real clamp can be
+   past it. The alternative is to skip that position and say so.
 
 ## Rules that must always hold
 1. A damper that's recommended makes every tested mode die away as fast as I required, at every
@@ -19,8 +32,8 @@ The spec is a short brief, so these were decided here. The first three change wh
 3. I'm never told to fit more dampers of a kind than I have.
 4. A time step that's too long for the highest tension is refused, and no other is, within the
    range that every quantity has.
-5. The decay, force and stroke that I'm shown are those of a taut cable, and not artifacts of the
-   simulation.
+5. The decay, force and stroke that I'm shown are those of a taut cable, to 3%, and not artifacts of
+   the simulation.
 6. As many cables get a damper as my stock allows, and I'm told of each one that doesn't.
 
 ## Other rules that a user would notice

@@ -18,6 +18,7 @@ The report begins like this, and goes on to the stock, and each mode of each cab
 If a cable gets nothing, the report says which damper to order, or shows the nearest miss. `--all`
 also lists all that was tried, and `-` reads the job from standard input. The exit code is 0 if
 every cable has a damper, 1 if one hasn't, 2 if the job is refused and 3 if the output was lost.
+It's 141 if the output's reader has gone, as after `| head`, and 102 if memory was refused.
 
 ## The job
 A job is a JSON file, such as [examples/bridge.json](examples/bridge.json).
@@ -32,7 +33,7 @@ A job is a JSON file, such as [examples/bridge.json](examples/bridge.json).
 | `clamp_positions_m` | Distances from the anchor that can be reached. None may be over 0.4 × length / (`modes` + 1), since farther out the modes can't be measured apart. |
 | `amplitude_mm` | How far the wind swings the cable to either side, at its widest point. Stroke and force are in proportion to it. |
 | `required_damping_percent` | The least damping ratio. 0.5% is a logarithmic decrement of about 0.031. |
-| `segments` | Optional. The links in the chain of masses: at least 20 for each mode, and by default at least 100. |
+| `segments` | Optional. The links in the chain of masses: at least 20 for each mode, and by default at least 100. Ten times as many take 100 times as long. |
 | `time_step_s` | Optional. It's refused if a wave would cross more than one segment in it, at the highest tension. By default each simulation takes 90% of its own limit. A step that's 1,000 times shorter takes 1,000 times as long. |
 
 ## How it measures
@@ -42,7 +43,8 @@ loses energy. On four cores, 20 cables with 6 stages, 5 modes, 4 dampers and 8 p
 
 The cable is an ideal taut string, with no sag, bending stiffness or damping of its own, and the
 damper is linear, on a rigid support. **Sag, stiffness and a support that gives can all leave a real
-cable with less damping than this,** so allow for them in the damping that you require.
+cable with less damping than this,** so allow for them in the damping that you require. No margin is
+added for the simulation's own error either, so allow 3% for that, in both damping and stroke.
 
 ## What's proved, and what isn't
 Proved, for every job that gets a plan:
@@ -56,9 +58,12 @@ Proved, for every job that gets a plan:
   10^12), on any cable at any stage. The check of the time step refuses no step that's within that
   one segment, even one right at the limit.
 - An accepted job has a stage and a cable, and no two of its stages, cables or dampers share a name.
+  Each cable has a clamp position, none is past the limit, and there are enough segments.
+- The job that's planned has the stages, modes, cables, dampers, segments and time step that you
+  entered.
 
-The proofs begin with the job as it was read, take the simulation's readings as given, and end with
-the plan before it's printed. They don't say that a run finishes, or that it can't stop with an
+The proofs begin once the JSON has been decoded, take the simulation's readings as given, and end
+with the plan before it's printed. They don't say that a run finishes, or that it can't stop with an
 internal error.
 
 Only tested:
@@ -72,4 +77,6 @@ Only tested:
 - That each damper is at its best position, and the plan is the one with the most to spare. Small
   plans are compared with a search of every choice, and larger sharings with a library's.
 - The printed report, including the nearest miss. It's compared with a plain model of it.
-- Reading the job, the other refusals, and the time step that a refusal suggests.
+- The exit code.
+- Decoding the JSON, which names count as the same, and the limits on clamps and segments.
+- That a sound job is accepted, and the time step or clamp position that a refusal suggests.
