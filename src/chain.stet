@@ -1,4 +1,5 @@
-// A taut cable as a chain of equal masses, with a viscous damper clamped to it.
+// A taut cable as a chain of equal masses, with a viscous damper clamped to it. The damper stands
+// on a support, which is a weightless spring.
 //
 // The chain has its own units, in which one mass, the gap between two masses and the tension are
 // all 1. A wave then crosses one gap in one unit of time.
@@ -9,20 +10,23 @@ pub type Segments = Int where 2 <= it <= 1 << 32
 // All that makes one chain behave differently from another.
 pub data Setup {
   segments: Segments,
-  time_step: F64,  // Above 1, a wave would skip a mass and the simulation would blow up.
-  clamp: F64,      // Where the damper is, as a fraction of the cable's length.
-  viscosity: F64,  // The damper's force for each unit of speed.
-} where 0.0 < time_step <= 1.0, 0.0 < clamp <= 1.0, viscosity > 0.0
+  time_step: F64,           // Above 1, a wave would skip a mass and the simulation would blow up.
+  clamp: F64,               // Where the damper is, as a fraction of the cable's length.
+  viscosity: F64,           // The damper's force for each unit of speed.
+  support_give: F64 = 0.0,  // How far the support moves for each unit of force.
+} where 0.0 < time_step <= 1.0, 0.0 < clamp <= 1.0, viscosity > 0.0, support_give >= 0.0
 
 // The clamp grips the weightless string between two masses, and pulls a kink into it. Sharing its
 // force between those masses isn't enough: without the give of that kink, a clamp between masses
 // would seem to damp the cable better than any real one can.
+//
+// The kink and the support are both springs in series with the damper, so they act as one spring.
 type Clamp {
   left: Size,       // The point of the chain that's before the clamp.
   left_share: F64,  // How much of the clamp's force each neighbor feels. An anchor takes none.
   right_share: F64,
-  give: F64,  // How deep the kink is for each unit of force.
-  kink_force: F64 = 0.0,
+  give: F64,  // How far the kink and the support yield, together, for each unit of force.
+  spring_force: F64 = 0.0,
 }
 
 fn Clamp.new(setup: Setup) -> Clamp {
@@ -34,7 +38,7 @@ fn Clamp.new(setup: Setup) -> Clamp {
     left,
     left_share: if left == 0 { 0.0 } else { 1.0 - along },
     right_share: if left + 1 == setup.segments { 0.0 } else { along },
-    give: along * (1.0 - along),
+    give: along * (1.0 - along) + setup.support_give,
   }
 }
 
@@ -90,15 +94,15 @@ pub fn Chain.step(edit self) -> F64 {
   pull_toward_neighbors(edit @velocities, @displacements, time_step)
 
   // The force is solved for together with the motion that it leaves. An explicit force would be
-  // simpler, but a stiff damper would then need a shorter step than the cable does.
+  // simpler, but a stiff damper or support would then need a shorter step than the cable does.
   edit clamp = @clamp
   free_speed = (speed_before + clamp.interpolate(@velocities)) / 2.0
-  kink_yield = 2.0 * clamp.give / time_step
+  spring_yield = 2.0 * clamp.give / time_step
   mass_yield = time_step * (clamp.left_share.powi(2) + clamp.right_share.powi(2)) / 2.0
-  force = (free_speed + kink_yield * clamp.kink_force)
-    / (1.0 / @setup.viscosity + kink_yield + mass_yield)
+  force = (free_speed + spring_yield * clamp.spring_force)
+    / (1.0 / @setup.viscosity + spring_yield + mass_yield)
 
-  clamp.kink_force = 2.0 * force - clamp.kink_force
+  clamp.spring_force = 2.0 * force - clamp.spring_force
   @velocities[clamp.left] -= time_step * force * clamp.left_share
   @velocities[clamp.left + 1] -= time_step * force * clamp.right_share
   drift(edit @displacements, @velocities, time_step)
@@ -127,7 +131,7 @@ simd fn drift(edit displacements: [F64], velocities: [F64], time_step: F64) {
 // Returns the energy in the form that leapfrog conserves, which takes each gap's slope both before
 // and after the last step. A step lowers it by exactly what the damper absorbs.
 pub fn Chain.energy(self) -> F64 {
-  var doubled = math.dot(@velocities, @velocities) + @clamp.give * @clamp.kink_force.powi(2)
+  var doubled = math.dot(@velocities, @velocities) + @clamp.give * @clamp.spring_force.powi(2)
   for i in 1..@displacements.size {
     slope = @displacements[i] - @displacements[i - 1]
     slope_before = slope - @setup.time_step * (@velocities[i] - @velocities[i - 1])

@@ -1,13 +1,14 @@
 import ./exact
 
 fn exact_decay(setup: Setup, mode: Int) -> Decay {
-  found = exact.vibration(mode, setup.clamp, setup.viscosity)
+  found =
+    exact.vibration(mode, setup.clamp, setup.viscosity, setup.support_give / F64(setup.segments))
   angular_frequency = found.angular_frequency / F64(setup.segments)
   Decay {
     damping_ratio: found.damping_ratio,
     frequency: angular_frequency / math.tau,
-    stroke: 2.0 * found.clamp_amplitude,
-    force: setup.viscosity * angular_frequency * found.clamp_amplitude,
+    stroke: 2.0 * found.damper_amplitude,
+    force: setup.viscosity * angular_frequency * found.damper_amplitude,
   }
 }
 
@@ -69,6 +70,52 @@ test "the high modes of a long stay agree with the exact string to 3%" {
 test "so do the lower modes, on a chain that's made for mode 40" {
   set_time_limit(120s)
   expect_agreement(coarse_setup(40, 1.0, each(3, 15), 0.9), each(1, 2, 13, 39), 0.03)
+}
+
+// A softness of 1 gives as much as the cable between the clamp and its anchor does.
+fn on_support(setup: Setup, softness: F64) -> Setup {
+  Setup { ..setup, support_give: softness * setup.clamp * F64(setup.segments) }
+}
+
+type Softness = Int where -60 <= it <= 60  // In tenths of decades.
+
+test "on any support, all agrees with the exact string to 2%" (
+  mode: Mode,
+  reach: Percent,
+  viscosity: TenthsOfDecades,
+  softness: Softness,
+  has_short_step: Bool,
+) {
+  time_step = if has_short_step { 0.4 } else { 1.0 }
+  rigid = coarse_setup(mode, F64(reach) / 100.0, viscosity, time_step)
+  expect_agreement(on_support(rigid, F64(10).pow(F64(softness) / 10.0)), mode, 0.02)
+}
+
+test "the high modes agree to 3% on a support too" {
+  set_time_limit(120s)
+  mode = each(16, 40, 100)
+  (reach, viscosity, softness) = each((1.0, 3, 0.01), (1.0, 30, 1.0), (0.1, 15, 1000.0))
+  expect_agreement(on_support(coarse_setup(mode, reach, viscosity, 1.0), softness), mode, 0.03)
+}
+
+// This is too little damping for the exact solution to resolve. But the cable then swings as if it
+// were free, and pulls on the damper and the spring with a known motion.
+test "a support that's far too soft takes the movement that the damper would have had" {
+  support_give = each(1e9, 1e18, 1e28)
+  viscosity = each(1e-9, 1.0, 1e15)
+  found = measure(Setup { segments: 40, time_step: 1.0, clamp: 0.06, viscosity, support_give }, 2)
+  radians = math.pi * 2.0 / 40.0
+  force = (math.pi * 2.0 * 0.06).sin() / support_give.hypot(1.0 / (viscosity * radians))
+  expect is_close(found.force, force, 0.01)
+  expect is_close(found.stroke, 2.0 * force / (viscosity * radians), 0.01)
+  expect is_close(found.damping_ratio, force.powi(2) / (viscosity * 40.0 * radians.powi(3)), 0.01)
+}
+
+test "the best damper on a support gives the textbook's half, divided by 1 + its softness" {
+  softness = each(0.25, 1.0, 4.0)
+  viscosity = 1.0 / (math.pi * 0.015 * (1.0 + softness))
+  setup = on_support(Setup { segments: 100, time_step: 0.9, clamp: 0.015, viscosity }, softness)
+  expect is_close(measure(setup, 1).damping_ratio, 0.015 / 2.0 / (1.0 + softness), 0.02)
 }
 
 test "the best damper gives the textbook's half of the clamp's share of the length" {
