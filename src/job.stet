@@ -30,6 +30,9 @@ pub data Cable is Json {
   clamp_positions_m: List<Quantity>,  // From the anchor.
   amplitude_mm: Quantity,             // How far the wind swings the cable to either side.
   required_damping_percent: Quantity,
+
+  // One for each position. They aren't Names, so that even a blank one is refused with its cable.
+  clamp_supports: List<Text>? = none,
 }
 
 pub data Damper is Json {
@@ -39,11 +42,17 @@ pub data Damper is Json {
   stock: Size,
 }
 
+pub data Support is Json { name: Name, stiffness_kn_per_m: Quantity }
+
+// The support that every job has without listing it. It doesn't give.
+const rigid = "rigid"
+
 data JobFile is Json {
   stages: List<Name>,
   modes: Modes,
   cables: List<Cable>,
   dampers: List<Damper>,
+  supports: List<Support>?,
   segments: chain.Segments?,
   time_step_s: Quantity?,
 }
@@ -53,6 +62,7 @@ pub type Job {
   pub readonly modes: Modes,  // Modes 1 to this one are tested.
   pub readonly cables: List<Cable>,
   pub readonly dampers: List<Damper>,
+  pub readonly supports: List<Support>,
   pub readonly segments: chain.Segments,
   pub readonly time_step_s: Quantity?,  // If it's none, each simulation chooses its own.
 }
@@ -64,10 +74,15 @@ pub type Job {
   claim @segments >= decay.segments_per_mode * @modes
   claim every cable in @cables { cable.has_measurable_clamps(@modes) }
 
-  // No two stages, cables or dampers share a name.
+  // No two stages, cables, dampers or supports share a name.
   claim are_distinct(@stages)
   claim are_distinct(@cables.map(cable => cable.name))
   claim are_distinct(@dampers.map(damper => damper.name))
+  claim are_distinct(@supports.map(support => support.name))
+  claim every support in @supports { name_key(support.name) != name_key(rigid) }
+
+  // Every clamp has a support.
+  claim every cable in @cables { cable.has_known_supports(@supports) }
 
   // No job has a time step that's too long for any cable at any stage.
   claim if @time_step_s is some(step) { waves_cross_at_most(1.0 + 1e-12, step, @cables, @segments) }
@@ -75,6 +90,13 @@ pub type Job {
 spec fn Cable.has_measurable_clamps(self, modes: Modes) -> Bool {
   not @clamp_positions_m.is_empty() and every position_m in @clamp_positions_m {
     position_m / @length_m <= decay.farthest_clamp(modes)
+  }
+}
+
+spec fn Cable.has_known_supports(self, supports: [Support]) -> Bool {
+  names = @clamp_supports else return true
+  names.size == @clamp_positions_m.size and every name in names {
+    name == rigid or any support in supports { support.name == name }
   }
 }
 
@@ -153,6 +175,7 @@ fn accept(file: JobFile) -> Job {
       and result.modes == file.modes
       and identical(result.cables, file.cables)
       and identical(result.dampers, file.dampers)
+      and identical(result.supports, file.supports else [])
       and identical(result.time_step_s, file.time_step_s)
       and (file.segments is none or file.segments == result.segments)
   }
@@ -163,6 +186,10 @@ fn accept(file: JobFile) -> Job {
   check_names("cables", file.cables.map(cable => cable.name))
   check_names("dampers", file.dampers.map(damper => damper.name))
   for cable in file.cables { check_cable(cable, file.stages.size, file.modes) }
+
+  supports = file.supports else []
+  check_supports(supports)
+  for cable in file.cables { check_clamp_supports(cable, supports) }
 
   needed = decay.segments_per_mode * file.modes
   segments = file.segments else max(needed, least_default_segments)
@@ -177,6 +204,7 @@ fn accept(file: JobFile) -> Job {
     modes: file.modes,
     cables: file.cables,
     dampers: file.dampers,
+    supports,
     segments,
     time_step_s: file.time_step_s,
   }
@@ -202,6 +230,30 @@ fn check_cable(cable: Cable, stage_count: Size, modes: Modes) {
   if cable.clamp_positions_m.is_empty() { fail cable.refusal("it has no clamp positions") }
   for position in cable.clamp_positions_m {
     if not cable.allows_clamp(position, modes) { fail cable.clamp_refusal(position, modes) }
+  }
+}
+
+fn check_supports(supports: [Support]) {
+  if supports.first_where(support => name_key(support.name) == name_key(rigid)) is some(twin) {
+    fail Refusal { message: "a support can't be named {twin.name}, since {rigid} is built in" }
+  }
+
+  check_names("supports", supports.map(support => support.name))
+}
+
+fn check_clamp_supports(cable: Cable, supports: [Support]) {
+  claim succeeds == cable.has_known_supports(supports)
+
+  names = cable.clamp_supports else return
+  if names.size != cable.clamp_positions_m.size {
+    positions = cable.clamp_positions_m.size.with_noun("clamp position", "clamp positions")
+    fail cable.refusal("it has {names.size.with_noun("support", "supports")} for {positions}")
+  }
+
+  for name in names {
+    if name != rigid and not supports.any(support => support.name == name) {
+      fail cable.refusal("no support is named \"{name}\"")
+    }
   }
 }
 

@@ -1,4 +1,4 @@
-import ./samples { changed, one_cable, varied_job }
+import ./samples { changed, one_cable, supported, tripod, varied_job }
 
 fn refusal(source: Str) -> Text {
   _ = read(source) catch e { return e.message }
@@ -18,13 +18,14 @@ test "a job keeps every number that was entered" (seed: u64, stock: Size, size: 
     modes: varied.modes,
     cables: varied.cables.map(cable => Cable { ..cable, amplitude_mm: size }),
     dampers: varied.dampers.map(damper => Damper { ..damper, stroke_mm: size, stock }),
+    supports: varied.supports + [Support { name: "spare", stiffness_kn_per_m: size }],
     segments: 77,
     time_step_s: 1e-5,
   }
 
   job = read(json.encode(file))
   expect job.stages == file.stages and job.modes == file.modes
-  expect job.cables == file.cables and job.dampers == file.dampers
+  expect job.cables == file.cables and job.dampers == file.dampers and job.supports == file.supports
   expect job.segments == 77 and job.time_step_s == 1e-5
 }
 
@@ -188,8 +189,64 @@ test "every cable is checked, and not just the first" {
   expect refusal(source.replace("[1,3]", "[14,3]")).starts_with("cable C2: a clamp at 14 m is too")
 }
 
+test "each clamp's support is read, and a support that no cable uses is fine" {
+  names: List<Text> = [each("tripod", "rigid"), each("tripod", "rigid")]
+  job = read(supported([Support { ..tripod, name: "C1" }, tripod], names))
+  expect job.cables[0].clamp_supports == names and job.supports[1] == tripod
+  expect refusal(supported([], ["rigid", "rigid"])) == "accepted"
+}
+
+test "each clamp position needs its support, if the cable lists them" {
+  (count, words) = each((0, "0 supports"), (1, "1 support"), (3, "3 supports"))
+  expect refusal(supported([tripod], List.filled_by(count, _ => "tripod")))
+    == "cable C1: it has {words} for 2 clamp positions"
+}
+
+test "a clamp's support has to be spelled exactly" {
+  name = each("jack", "Tripod", "tripod ", "tri\u{200b}pod", "Rigid", " rigid", "D100", "", "a\nb")
+  var names: List<Text> = ["tripod", "rigid"]
+  names[each(0, 1)] = name
+  expect refusal(supported([tripod], names)) == "cable C1: no support is named \"{name}\""
+}
+
+test "a later cable's supports are checked too, even if the job lists none" {
+  expect refusal(with_cables(["C2"]).replace("[1,3]", `[1,3],"clamp_supports":["rigid","jack"]`))
+    == `cable C2: no support is named "jack"`
+}
+
+fn with_support_named(name: Str) -> Text {
+  supported([tripod, Support { ..tripod, name }], ["tripod", "tripod"])
+}
+
+test "two supports can't share a name, even if one isn't used" {
+  twin = each("tripod", "TRIPOD", " tri\u{200b}pod")
+  expect refusal(with_support_named(twin)) == "two supports are named {twin}"
+}
+
+test "no support can be named rigid" {
+  twin = each("rigid", "Rigid", "rigid\u{a0}", "ri\u{200b}gid")
+  expect refusal(with_support_named(twin))
+    == "a support can't be named {twin}, since rigid is built in"
+  expect refusal(with_support_named("rigid frame")) == "accepted"
+}
+
+test "a stiffness is a quantity like any other" {
+  source = supported([tripod], ["tripod", "tripod"])
+  expect refusal(source.replace(":2000", ":" + each("1e-9", "1e9"))) == "accepted"
+  expect refusal(source.replace(":2000", ":" + each("0", "-1", "1e10", "1e-10", `"Infinity"`)))
+    == `"supports[0].stiffness_kn_per_m": must be a positive number, from 1e-9 to 1e9`
+}
+
+test "a support changes neither the time step's limit nor the clamp's" {
+  support = Support { ..tripod, stiffness_kn_per_m: each(1e-9, 1e9) }
+  source = supported([support], ["tripod", "tripod"])
+  expect refusal(with_step(source, "0.01").replace("[1, 3]", "[1, 13.33]")) == "accepted"
+  expect refusal(with_step(source, "0.0100001")).ends_with("use 0.01 s or less")
+  expect refusal(source.replace("[1, 3]", "[1, 13.34]")).contains("keep within 13.33 m")
+}
+
 test "a damaged file is read or refused, and never panics" (position: u16, new_byte: u8?) {
-  var source = copy one_cable.bytes
+  var source = each("{one_cable}", supported([tripod], ["rigid", "tripod"])).into_bytes()
   index = Int(position) % source.size
   if new_byte is some(byte) { source[index] = byte } else { source.truncate(index) }
   _ = read(source) catch e {
@@ -260,6 +317,7 @@ test "a refusal names the tightest cable and stage, and a step that's just withi
     modes: job.modes,
     cables: job.cables,
     dampers: job.dampers,
+    supports: job.supports,
     segments: job.segments,
     time_step_s: 9.0,
   })

@@ -1,7 +1,7 @@
 // Jobs for the tests of several modules.
 import json
 import random
-import ./job { Cable, Damper, Job }
+import ./job { Cable, Damper, Job, Support }
 
 // Waves run at 200 m/s in the first stage and 250 m/s in the second, so the slowest mode is at 1 Hz
 // and then 1.25 Hz.
@@ -13,6 +13,14 @@ pub fn changed(from: Str, to: Str) -> Text {
 
   one_cable.replace(from, to)
 }
+
+// Returns `one_cable` with these supports, and these names for its clamps at 1 m and 3 m.
+pub fn supported(supports: List<Support>, clamp_supports: List<Text>) -> Text {
+  changed(`"cables"`, `"supports": ` + json.encode(supports) + `, "cables"`)
+    .replace("[1, 3]", `[1, 3], "clamp_supports": ` + json.encode(clamp_supports))
+}
+
+pub const tripod = Support { name: "tripod", stiffness_kn_per_m: 2000.0 }
 
 // Returns a job of two stages and two modes.
 pub fn job_text(cables: List<Cable>, dampers: List<Damper>) -> Text {
