@@ -2,7 +2,7 @@
 // cable with an external damper", 2000), on a spring (Krenk and Høgsberg, "Damping of cables by a
 // transverse force", 2005). It's the tests' reference, and shares nothing with the chain.
 import math
-import ./job { Cable, Damper }
+import ./job { Cable, Damper, Support }
 import ./trial { Reading }
 
 data Complex { re: F64, im: F64 }
@@ -85,17 +85,20 @@ pub fn reading(
   cable: Cable,
   damper: Damper,
   position_m: F64,
+  support: Support?,
   tension_kn: F64,
   mode: Int,
 ) -> Reading {
   wave_speed = (1000.0 * tension_kn / cable.mass_kg_per_m).sqrt()
   coefficient = 1000.0 * damper.coefficient_kn_s_per_m
+  meters_per_newton = support.map(spring => 0.001 / spring.stiffness_kn_per_m) else 0.0
   found = vibration(
     mode,
     position_m / cable.length_m,
     coefficient / (cable.mass_kg_per_m * wave_speed),
-    0.0,
+    meters_per_newton * 1000.0 * tension_kn / cable.length_m,
   )
+
   angular_frequency = found.angular_frequency * wave_speed / cable.length_m
   damper_amplitude = found.damper_amplitude * cable.amplitude_mm / 1000.0
   Reading {

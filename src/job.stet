@@ -45,7 +45,7 @@ pub data Damper is Json {
 pub data Support is Json { name: Name, stiffness_kn_per_m: Quantity }
 
 // The support that every job has without listing it. It doesn't give.
-const rigid = "rigid"
+pub const rigid = "rigid"
 
 data JobFile is Json {
   stages: List<Name>,
@@ -127,6 +127,14 @@ spec fn Cable.segments_crossed(
   segments: chain.Segments,
 ) -> F64 {
   time_s * (1000.0 * tension_kn / @mass_kg_per_m).sqrt() * F64(segments) / @length_m
+}
+
+// Returns the support at one of a cable's clamp positions, by its index, or none if it's rigid.
+pub fn Job.support_at(self, cable: Cable, clamp: Size) -> Support? {
+  name = (try cable.clamp_supports)[clamp]
+  if name == rigid { return none }
+  found = @supports.first_where(support => support.name == name) else panic("the job has it")
+  found
 }
 
 // Returns the time that a wave takes to cross one segment.

@@ -23,10 +23,11 @@ pub fn make(job: Job) -> List<Advice> {
     }
   }
 
-  // Its clamp can be reached, and the readings that come with it are its own.
+  // Its position and support are a pair that's listed, and the readings that come with it are its
+  // own.
   claim every index, cable in job.cables {
     if result[index].recommended is some(chosen) {
-      cable.clamp_positions_m.has(chosen.placement.position_m) and chosen.is_complete(job, cable)
+      chosen.placement.is_listed(job, cable) and chosen.is_complete(job, cable)
     }
   }
 
@@ -35,7 +36,7 @@ pub fn make(job: Job) -> List<Advice> {
     result.count(advice => advice.recommended?.placement.damper == kind) <= damper.stock
   }
 
-  // Every damper is tried at every position.
+  // Every damper is tried at every pair of position and support.
   claim every index, cable in job.cables {
     try_everything(result[index].trials, job, cable)
       and every trial in result[index].trials { trial.is_complete(job, cable) }
@@ -92,8 +93,8 @@ fn advise(job: Job, cable: Cable, trials: [Trial], share: Size?) -> Advice {
   Advice { trials, recommended: chosen }
 }
 
-// Of the positions where this kind of damper passes, returns the one whose slowest decay is
-// fastest.
+// Of the trials that this kind of damper passes, returns the one whose slowest decay is fastest, or
+// the first of them in a tie.
 pub fn best_passing(job: Job, cable: Cable, trials: [Trial], kind: Size) -> Trial? {
   claim (result is not none) == has_passing(job, cable, trials, kind)
 

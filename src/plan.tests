@@ -1,14 +1,15 @@
 import ./exact
-import ./job as jobs { Damper }
-import ./samples { changed, job_text, one_cable, varied_job }
+import ./job as jobs { Damper, Support }
+import ./samples { changed, job_text, listed_support, one_cable, supported, tripod, varied_job }
 import ./trial { Placement, Reading }
 
-// Says what's recommended for each cable, as in "D100 at 3".
+// Says what's recommended for each cable, as in "D100 at 3" or "D100 at 3 on tripod".
 fn summary(source: Str) -> List<Text> {
   job = jobs.read(source)
   make(job).map(advice => {
     placement = advice.recommended?.placement else return "nothing"
-    "{job.dampers[placement.damper].name} at {placement.position_m}"
+    on_support = placement.support.map(support => " on {support.name}") else ""
+    "{job.dampers[placement.damper].name} at {placement.position_m}{on_support}"
   })
 }
 
@@ -30,6 +31,29 @@ test "a stronger wind needs a longer stroke" {
   expect summary(changed(`"amplitude_mm": 100`, `"amplitude_mm": 240`)) == ["nothing"]
 }
 
+// At 3 m the tripod leaves about 0.76% of damping, and a support of 300 kN/m about 0.09%.
+test "a support that gives can rule a damper out, or move it to another position" {
+  on_tripod = supported([tripod], ["rigid", "tripod"])
+  expect summary(on_tripod) == ["nothing"]
+
+  modest = on_tripod.replace(`percent": 1`, `percent": 0.05`)
+  expect summary(modest) == ["D100 at 3 on tripod"]
+  expect summary(modest.replace(":2000", ":300")) == ["D100 at 1"]
+}
+
+test "at one position the stiffer support is chosen, and the first listed wins a tie" {
+  supports = [tripod, Support { ..tripod, name: "twin" }]
+  (first, second, chosen) = each(
+    ("tripod", "rigid", "D100 at 3"),
+    ("rigid", "tripod", "D100 at 3"),
+    ("tripod", "twin", "D100 at 3 on tripod"),
+    ("twin", "tripod", "D100 at 3 on twin"),
+  )
+
+  source = supported(supports, [first, second]).replace("[1, 3]", "[3, 3]")
+  expect summary(source.replace(`percent": 1`, `percent": 0.5`)) == [chosen]
+}
+
 // The claims on `make` trust the simulation, and this doesn't.
 test "on the exact string, no recommended damper is over 2% short of damping or of stroke" (
   seed: u64,
@@ -41,7 +65,7 @@ test "on the exact string, no recommended damper is over 2% short of damping or 
     damper = job.dampers[placement.damper]
     for tension in cable.tensions_kn {
       for mode in 1..=job.modes {
-        real = exact.reading(cable, damper, placement.position_m, tension, mode)
+        real = exact.reading(cable, damper, placement.position_m, placement.support, tension, mode)
         expect real.damping_percent >= 0.98 * cable.required_damping_percent
         expect real.stroke_mm <= 1.02 * damper.stroke_mm
       }
@@ -134,8 +158,9 @@ test "no other plan serves more cables, or as many with more to spare" (seed: u6
   for index, cable in job.cables {
     choices.push([])
     for damper in 0..job.dampers.size {
-      for position_m in cable.clamp_positions_m {
-        share = needed_share(job, cable, Placement { damper, position_m }) else continue
+      for clamp, position_m in cable.clamp_positions_m {
+        support = listed_support(job, cable, clamp)
+        share = needed_share(job, cable, Placement { damper, position_m, support }) else continue
         choices[index].push(Choice { damper, share })
       }
     }

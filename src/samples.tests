@@ -29,7 +29,8 @@ pub fn job_text(cables: List<Cable>, dampers: List<Damper>) -> Text {
 }
 
 // Returns a small, realistic job in which no two numbers are alike, so that using one in place of
-// another shows. The limits are such that some trials pass and some fail.
+// another shows. The limits are such that some trials pass and some fail. About half of
+// these jobs have supports.
 pub fn varied_job(seed: u64) -> Job {
   var rng = random.new(seed)
   modes = 1 + rng.below(3)
@@ -61,10 +62,37 @@ pub fn varied_job(seed: u64) -> Job {
     })
   }
 
+  var supports = List<Support>()
+  if rng.below(2) == 0 {
+    for index in 0..1 + rng.below(3) {
+      stiffness_kn_per_m = F64(10).pow(between(edit rng, 2.5, 5.0))
+      supports.push(Support { name: "prop{index}", stiffness_kn_per_m })
+    }
+
+    for edit cable in cables {
+      if rng.below(4) > 0 { add_supports(edit cable, supports, edit rng) }
+    }
+  }
+
   job.read(
     "\{\"stages\": {json.encode(stages)}, \"modes\": {modes}, \"segments\": {20 * modes}, "
+      + "\"supports\": {json.encode(supports)}, "
       + "\"cables\": {json.encode(cables)}, \"dampers\": {json.encode(dampers)}}"
   )
+}
+
+// Lists the cable's first position again, and gives each position one of the supports, or `rigid`.
+fn add_supports(edit cable: Cable, supports: [Support], edit rng: random.Rng) {
+  cable.clamp_positions_m.push(cable.clamp_positions_m[0])
+  cable.clamp_supports = cable.clamp_positions_m.map(_ => {
+    supports.get(rng.below(supports.size + 1))?.name else "rigid"
+  })
+}
+
+// Returns the support that a cable's clamp is listed with, without the help of the code under test.
+pub fn listed_support(job: Job, cable: Cable, clamp: Int) -> Support? {
+  names = try cable.clamp_supports
+  job.supports.filter(support => support.name == names[clamp]).first()
 }
 
 fn between(edit rng: random.Rng, low: F64, high: F64) -> F64 {

@@ -1,8 +1,9 @@
-// Tries a damper at a position on a cable, in every mode at every stage, and judges the result.
+// Tries a damper at a position and on a support, in every mode at every stage, and judges the
+// result.
 import parallel
 import ./chain
 import ./decay
-import ./job { Cable, Damper, Job, Quantity }
+import ./job { Cable, Damper, Job, Quantity, Support, rigid }
 
 // The share of the longest stable step that's used when the job gives none.
 const default_step_share = 0.9
@@ -10,8 +11,23 @@ const default_step_share = 0.9
 // How one mode behaves at one tension. Stroke and force are for the cable's full amplitude.
 pub data Reading { frequency_hz: F64, damping_percent: F64, stroke_mm: F64, force_kn: F64 }
 
-// One of the job's dampers, by its index, at one clamp position.
-pub data Placement { damper: Size, position_m: Quantity }
+// One of the job's dampers, by its index, at one clamp position. With no support, it's on `rigid`.
+pub data Placement { damper: Size, position_m: Quantity, support: Support? = none }
+
+pub fn Placement.support_name(self) -> Text { @support?.name else rigid }
+
+// It has the position and the support that the job lists for that one of the cable's clamps.
+pub spec fn Placement.is_at(self, job: Job, cable: Cable, clamp: Int) -> Bool {
+  listed_name = if cable.clamp_supports is some(names) { names.get(clamp) } else { rigid }
+  identical(@position_m, cable.clamp_positions_m[clamp]) and match @support {
+    none => listed_name == rigid
+    some(own) => listed_name == own.name and any support in job.supports { identical(support, own) }
+  }
+}
+
+pub spec fn Placement.is_listed(self, job: Job, cable: Cable) -> Bool {
+  any clamp in 0..cable.clamp_positions_m.size { @is_at(job, cable, clamp) }
+}
 
 // `readings[stage][0]` is for mode 1.
 pub data Trial { placement: Placement, readings: List<List<Reading>> }
@@ -41,12 +57,20 @@ pub fn simulate_mode(
 }
 
 fn setup_for(job: Job, cable: Cable, placement: Placement, tension_kn: Quantity) -> chain.Setup {
+  // Only `rigid` is simulated without any give.
+  claim (result.support_give == 0.0) == (placement.support is none)
+
   impedance_kn_s_per_m = (tension_kn * cable.mass_kg_per_m / 1000.0).sqrt()
+  segment_kn_per_m = tension_kn * F64(job.segments) / cable.length_m
   chain.Setup {
     segments: job.segments,
     time_step: step_share(job.time_step_s, cable.crossing_s(tension_kn, job.segments)),
     clamp: placement.position_m / cable.length_m,
     viscosity: job.dampers[placement.damper].coefficient_kn_s_per_m / impedance_kn_s_per_m,
+    support_give: match placement.support {
+      none => 0.0
+      some(support) => segment_kn_per_m / support.stiffness_kn_per_m
+    },
   }
 }
 
@@ -80,43 +104,44 @@ fn run(job: Job, cable: Cable, placement: Placement) -> Trial {
 
 pub spec fn try_everything(trials: [Trial], job: Job, cable: Cable) -> Bool {
   every kind in 0..job.dampers.size {
-    every position_m in cable.clamp_positions_m {
+    every clamp in 0..cable.clamp_positions_m.size {
       any trial in trials {
-        trial.placement.damper == kind and identical(trial.placement.position_m, position_m)
+        trial.placement.damper == kind and trial.placement.is_at(job, cable, clamp)
       }
     }
   }
 }
 
-// Returns a trial of each damper at each position, even of a damper that's out of stock.
+// Returns a trial of each damper at each pair of position and support, in the order that they're
+// listed, even of a damper that's out of stock.
 pub fn run_all(job: Job, cable: Cable) -> List<Trial> {
   claim every trial in result { trial.is_complete(job, cable) }
-  claim every trial in result { cable.clamp_positions_m.has(trial.placement.position_m) }
+  claim every trial in result { trial.placement.is_listed(job, cable) }
   claim try_everything(result, job, cable)
 
   parallel.map(placements(job, cable), placement => run(job, cable, placement))
 }
 
 fn placements(job: Job, cable: Cable) -> List<Placement> {
-  claim every placement in result { cable.clamp_positions_m.has(placement.position_m) }
-  claim every kind in 0..job.dampers.size { has_each(result, kind, cable.clamp_positions_m) }
+  claim every placement in result { placement.is_listed(job, cable) }
+  claim every kind in 0..job.dampers.size { has_each(result, kind, job, cable) }
 
   var found = List<Placement>()
   for damper in 0..job.dampers.size {
-    for position_m in cable.clamp_positions_m {
-      invariant every kind in 0..damper { has_each(found, kind, cable.clamp_positions_m) }
+    for clamp, position_m in cable.clamp_positions_m {
+      invariant every kind in 0..damper { has_each(found, kind, job, cable) }
 
-      found.push(Placement { damper, position_m })
+      found.push(Placement { damper, position_m, support: job.support_at(cable, clamp) })
     }
   }
 
   found
 }
 
-spec fn has_each(placements: [Placement], kind: Int, positions_m: [Quantity]) -> Bool {
-  every position_m in positions_m {
+spec fn has_each(placements: [Placement], kind: Int, job: Job, cable: Cable) -> Bool {
+  every clamp in 0..cable.clamp_positions_m.size {
     any placement in placements {
-      placement.damper == kind and identical(placement.position_m, position_m)
+      placement.damper == kind and placement.is_at(job, cable, clamp)
     }
   }
 }

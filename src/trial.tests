@@ -1,7 +1,9 @@
 import math
 import ./exact
 import ./job as jobs
-import ./samples { changed, one_cable, varied_job }
+import ./samples { changed, listed_support, one_cable, supported, tripod, varied_job }
+
+const example: Str = embed "../examples/bridge.json"
 
 fn trial_at_3_m(job: Job) -> Trial {
   run(job, job.cables[0], Placement { damper: 0, position_m: 3.0 })
@@ -28,17 +30,17 @@ test "readings agree with the handbook, in each mode at each tension" {
   expect (reading.force_kn / (force / 1000.0)).is_near(1.0, 0.05)
 }
 
-test "each reading is that of the exact string, for its own cable, damper, stage and mode" (
+test "each reading is that of the exact string, for its own cable, damper, support, stage and mode" (
   seed: u64,
 ) {
   job = varied_job(seed)
   cable = job.cables[job.cables.size - 1]
   for trial in run_all(job, cable) {
-    damper = job.dampers[trial.placement.damper]
+    Placement { damper: kind, position_m, support } = trial.placement
     for stage, tension in cable.tensions_kn {
       for mode in 1..=job.modes {
         reading = trial.readings[stage][mode - 1]
-        real = exact.reading(cable, damper, trial.placement.position_m, tension, mode)
+        real = exact.reading(cable, job.dampers[kind], position_m, support, tension, mode)
         expect (reading.frequency_hz / real.frequency_hz).is_near(1.0, 0.02)
         expect (reading.damping_percent / real.damping_percent).is_near(1.0, 0.02)
         expect (reading.stroke_mm / real.stroke_mm).is_near(1.0, 0.02)
@@ -46,6 +48,37 @@ test "each reading is that of the exact string, for its own cable, damper, stage
       }
     }
   }
+}
+
+test "every damper is tried at every listed pair, in order, and at no other" (seed: u64) {
+  job = varied_job(seed)
+  for cable in job.cables {
+    pairs = cable.clamp_positions_m.size
+    expect placements(job, cable) == List.filled_by(job.dampers.size * pairs, index => Placement {
+      damper: index / pairs,
+      position_m: cable.clamp_positions_m[index % pairs],
+      support: listed_support(job, cable, index % pairs),
+    })
+  }
+}
+
+test "the softest and the stiffest supports read as the exact string does, at the longest step" {
+  support = Support { ..tripod, stiffness_kn_per_m: each(1e-3, 1.0, 1e3, 1e6, 1e9) }
+  source = supported([support], ["rigid", "tripod"])
+  job = jobs.read(source.replace(`"modes"`, `"time_step_s": 0.01, "modes"`))
+  reading = run_all(job, job.cables[0])[1].readings[1][1]
+  real = exact.reading(job.cables[0], job.dampers[0], 3.0, support, 3125.0, 2)
+  expect (reading.frequency_hz / real.frequency_hz).is_near(1.0, 0.02)
+  expect (reading.damping_percent / real.damping_percent).is_near(1.0, 0.02)
+  expect (reading.stroke_mm / real.stroke_mm).is_near(1.0, 0.02)
+  expect (reading.force_kn / real.force_kn).is_near(1.0, 0.02)
+}
+
+test "the example's S8 has only 0.71% damping if its VD-90 is on a support of 2,000 kN/m" {
+  job = jobs.read(example)
+  trial = run(job, job.cables[1], Placement { damper: 1, position_m: 4.1, support: tripod })
+  expect trial.least_damping_percent().is_near(0.71, 0.01)
+  expect not trial.passes(job, job.cables[1])
 }
 
 test "the time step and the number of segments hardly change a reading" {
@@ -111,7 +144,10 @@ test "the ends of each quantity's range still give numbers" {
   job = jobs.read(changed(`_per_m": 100`, `_per_m": ` + each("1e-9", "1e9")))
   (length_m, position_m) = each((1e-8, 1e-9), (1e9, 1e-9), (1e9, 1e8))
   cable = Cable { ..job.cables[0], length_m, mass_kg_per_m: each(1e-9, 1e9) }
-  reading = simulate_mode(job, cable, Placement { damper: 0, position_m }, each(1e-9, 1e9), 2)
+  stiffness: F64? = each(none, 1e-9, 1e9)
+  support = stiffness.map(stiffness_kn_per_m => Support { ..tripod, stiffness_kn_per_m })
+  reading =
+    simulate_mode(job, cable, Placement { damper: 0, position_m, support }, each(1e-9, 1e9), 2)
   expect 0.0 <= reading.damping_percent < 100.0 and 0.0 <= reading.stroke_mm < 200.0
   expect reading.frequency_hz.is_finite() and reading.force_kn.is_finite()
 }
