@@ -21,17 +21,18 @@ pub fn write(job: Job, advice: [Advice], lists_every_trial: Bool) -> Text {
 
 fn overview(job: Job, advice: [Advice]) -> Text {
   var rows: List<List<Text>> = [
-    ["cable", "damper", "clamp m", "damping %", "required %", "stroke mm", "force kN"],
+    ["cable", "damper", "clamp m", "support", "damping %", "required %", "stroke mm", "force kN"],
   ]
 
   for index, cable in job.cables {
     required = "{cable.required_damping_percent}"
     rows.push(match advice[index].recommended {
-      none => [cable.name, "NONE", "-", "-", required, "-", "-"]
+      none => [cable.name, "NONE", "-", "-", "-", required, "-", "-"]
       some(chosen) => [
         cable.name,
         job.dampers[chosen.placement.damper].name,
         "{chosen.placement.position_m}",
+        chosen.placement.support_name(),
         rounded_down(chosen.least_damping_percent(), 3),
         required,
         rounded_up(chosen.longest_stroke_mm(), 1),
@@ -43,7 +44,22 @@ fn overview(job: Job, advice: [Advice]) -> Text {
   served = advice.count(each => each.recommended is not none)
   "Dampers for {served} of {job.cables.size.with_noun("cable", "cables")}, "
     + "with the worst figures of any mode at any stage:\n"
-    + unicode.format_table(rows, [:left, :left, :right, :right, :right, :right, :right])
+    + support_table(job, rows, [:left, :left, :right, :left, :right, :right, :right, :right])
+}
+
+// Formats a table that has a column of supports, which is left out unless a cable lists its own.
+fn support_table(
+  job: Job,
+  take rows: List<List<Text>>,
+  take alignments: List<unicode.Align>,
+) -> Text {
+  if job.cables.all(cable => cable.clamp_supports is none) {
+    column = rows[0].find("support") else panic("the table has that column")
+    for edit row in rows { _ = row.remove(column) }
+    _ = alignments.remove(column)
+  }
+
+  unicode.format_table(rows, alignments)
 }
 
 fn stock_table(job: Job, advice: [Advice]) -> Text {
@@ -86,7 +102,8 @@ fn shortfall(job: Job, cable: Cable, trial: Trial) -> F64 {
 }
 
 fn describe(job: Job, trial: Trial) -> Text {
-  "{job.dampers[trial.placement.damper].name} at {trial.placement.position_m} m"
+  on_support = trial.placement.support.map(support => " on {support.name}") else ""
+  "{job.dampers[trial.placement.damper].name}{on_support} at {trial.placement.position_m} m"
 }
 
 fn readings_table(job: Job, cable: Cable, trial: Trial) -> Text {
@@ -115,11 +132,14 @@ fn readings_table(job: Job, cable: Cable, trial: Trial) -> Text {
 }
 
 fn trials_section(job: Job, cable: Cable, trials: [Trial]) -> Text {
-  var rows: List<List<Text>> = [["damper", "clamp m", "damping %", "stroke mm", "force kN"]]
+  var rows: List<List<Text>> = [
+    ["damper", "clamp m", "support", "damping %", "stroke mm", "force kN"],
+  ]
   for trial in trials {
     rows.push([
       job.dampers[trial.placement.damper].name,
       "{trial.placement.position_m}",
+      trial.placement.support_name(),
       rounded_down(trial.least_damping_percent(), 3),
       rounded_up(trial.longest_stroke_mm(), 1),
       rounded_up(trial.greatest_force_kn(), 2),
@@ -128,7 +148,7 @@ fn trials_section(job: Job, cable: Cable, trials: [Trial]) -> Text {
   }
 
   "All that was tried on {cable.name}:\n"
-    + unicode.format_table(rows, [:left, :right, :right, :right, :right])
+    + support_table(job, rows, [:left, :right, :left, :right, :right, :right])
 }
 
 table faults(decays_enough: Bool, fits_stroke: Bool) -> Str {

@@ -1,5 +1,5 @@
 import ./job as jobs { Damper }
-import ./samples { changed, varied_job }
+import ./samples { changed, one_cable, supported, tripod, varied_job }
 
 // Returns each section's lines, with single spaces between the columns.
 fn sections(report: Str) -> List<List<Text>> {
@@ -36,6 +36,20 @@ test "a nearest miss is judged by its own damper's stroke" {
 
   tight = with_soft_damper("1.3", "500", "20")
   expect tight.contains("The nearest miss is D100") and tight.count("over stroke") == 1
+}
+
+fn full_report(source: Str) -> Text {
+  job = jobs.read(source)
+  write(job, plan.make(job), true)
+}
+
+test "supports are shown only if a cable lists them, even if they're all rigid" {
+  unused = supported([tripod], []).replace(`, "clamp_supports": []`, "")
+  expect full_report(unused) == full_report(one_cable)
+
+  report = full_report(supported([], ["rigid", "rigid"]))
+  expect report.count("  clamp m  support  damping %") == 2 and report.count("  rigid    ") == 3
+  expect report.contains("C1: fit D100 at 3 m from the anchor.")
 }
 
 test "a figure is rounded to its safe side, and by less than its last digit" (millionths: u32) {
@@ -85,7 +99,14 @@ fn worst_of(trial: Trial) -> Worst {
 fn damper_of(job: Job, trial: Trial) -> Damper { job.dampers[trial.placement.damper] }
 
 fn label(job: Job, trial: Trial) -> Text {
-  "{damper_of(job, trial).name} at {trial.placement.position_m} m"
+  match trial.placement.support {
+    none => "{damper_of(job, trial).name} at {trial.placement.position_m} m"
+    some(own) => "{damper_of(job, trial).name} on {own.name} at {trial.placement.position_m} m"
+  }
+}
+
+fn support_cell(job: Job, text: Str) -> Text {
+  if job.cables.any(cable => cable.clamp_supports is not none) { "{text} " } else { "" }
 }
 
 fn marks(cable: Cable, damper: Damper, damping_percent: F64, stroke_mm: F64) -> Text {
@@ -103,15 +124,19 @@ fn model_overview(job: Job, advice: [Advice]) -> List<Text> {
       served += 1
       rows.push(
         "{cable.name} {damper_of(job, chosen).name} {chosen.placement.position_m} "
+          + support_cell(job, chosen.placement.support?.name else "rigid")
           + "{rounded_down(worst.damping_percent, 3)} {cable.required_damping_percent} "
           + "{rounded_up(worst.stroke_mm, 1)} {rounded_up(worst.force_kn, 2)}"
       )
     } else {
-      rows.push("{cable.name} NONE - - {cable.required_damping_percent} - -")
+      rows.push(
+        "{cable.name} NONE - {support_cell(job, "-")}- {cable.required_damping_percent} - -"
+      )
     }
   }
 
-  rows.insert(0, "cable damper clamp m damping % required % stroke mm force kN")
+  support = support_cell(job, "support")
+  rows.insert(0, "cable damper clamp m {support}damping % required % stroke mm force kN")
   rows.insert(
     0,
     "Dampers for {served} of {job.cables.size.with_noun("cable", "cables")}, "
@@ -177,7 +202,9 @@ fn model_cable(job: Job, cable: Cable, advice: Advice) -> List<Text> {
 fn model_trial(job: Job, cable: Cable, trial: Trial) -> Text {
   worst = worst_of(trial)
   damper = damper_of(job, trial)
-  "{damper.name} {trial.placement.position_m} {rounded_down(worst.damping_percent, 3)} "
+  "{damper.name} {trial.placement.position_m} "
+    + support_cell(job, trial.placement.support?.name else "rigid")
+    + "{rounded_down(worst.damping_percent, 3)} "
     + "{rounded_up(worst.stroke_mm, 1)} {rounded_up(worst.force_kn, 2)}"
     + marks(cable, damper, worst.damping_percent, worst.stroke_mm)
 }
@@ -196,6 +223,7 @@ test "the report of any job says just what's in its plan" (seed: u64) {
     expect printed[2 + 2 * index] == model_cable(job, cable, advice[index])
     tried = printed[3 + 2 * index]
     expect tried[0] == "All that was tried on {cable.name}:"
+    expect tried[1] == "damper clamp m {support_cell(job, "support")}damping % stroke mm force kN"
     expect tried[2..] == advice[index].trials.map(trial => model_trial(job, cable, trial))
   }
 }
