@@ -40,11 +40,16 @@ pub data Damper is Json {
   coefficient_kn_s_per_m: Quantity,
   stroke_mm: Quantity,  // From end to end.
   stock: Size,
+  max_force_kn: Quantity? = none,
 }
 
-pub data Support is Json { name: Name, stiffness_kn_per_m: Quantity }
+pub data Support is Json {
+  name: Name,
+  stiffness_kn_per_m: Quantity,
+  max_force_kn: Quantity? = none,
+}
 
-// The support that every job has without listing it. It doesn't give.
+// The support that every job has without listing it. It has no give and no force limit.
 pub const rigid = "rigid"
 
 data JobFile is Json {

@@ -1,4 +1,4 @@
-import ./samples { changed, one_cable, supported, tripod, varied_job }
+import ./samples { changed, one_cable, rated, supported, tripod, varied_job }
 
 fn refusal(source: Str) -> Text {
   _ = read(source) catch e { return e.message }
@@ -237,6 +237,13 @@ test "a stiffness is a quantity like any other" {
     == `"supports[0].stiffness_kn_per_m": must be a positive number, from 1e-9 to 1e9`
 }
 
+test "so is a force rating" {
+  (source, owner) = each((rated(77.0, none), "dampers"), (rated(none, 77.0), "supports"))
+  expect refusal(source.replace("77", each("1e-9", "1e9"))) == "accepted"
+  expect refusal(source.replace("77", each("0", "-1", "1e10", "1e-10", `"NaN"`)))
+    == "\"{owner}[0].max_force_kn\": must be a positive number, from 1e-9 to 1e9"
+}
+
 test "a support changes neither the time step's limit nor the clamp's" {
   support = Support { ..tripod, stiffness_kn_per_m: each(1e-9, 1e9) }
   source = supported([support], ["tripod", "tripod"])
@@ -246,7 +253,7 @@ test "a support changes neither the time step's limit nor the clamp's" {
 }
 
 test "a damaged file is read or refused, and never panics" (position: u16, new_byte: u8?) {
-  var source = each("{one_cable}", supported([tripod], ["rigid", "tripod"])).into_bytes()
+  var source = each("{one_cable}", rated(20.0, 30.0)).into_bytes()
   index = Int(position) % source.size
   if new_byte is some(byte) { source[index] = byte } else { source.truncate(index) }
   _ = read(source) catch e {

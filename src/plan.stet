@@ -23,6 +23,20 @@ pub fn make(job: Job) -> List<Advice> {
     }
   }
 
+  // It never puts more force on itself or its support than either is rated for.
+  claim every index, cable in job.cables {
+    if result[index].recommended is some(chosen) {
+      every tension in cable.tensions_kn {
+        every mode in 1..=job.modes {
+          force_kn = simulate_mode(job, cable, chosen.placement, tension, mode).force_kn
+          (if job.dampers[chosen.placement.damper].max_force_kn is some(rating) {
+            force_kn <= rating
+          }) and (if chosen.placement.support?.max_force_kn is some(rating) { force_kn <= rating })
+        }
+      }
+    }
+  }
+
   // Its position and support are a pair that's listed, and the readings that come with it are its
   // own.
   claim every index, cable in job.cables {

@@ -1,6 +1,8 @@
 import ./exact
 import ./job as jobs { Damper, Support }
-import ./samples { changed, job_text, listed_support, one_cable, supported, tripod, varied_job }
+import ./samples {
+  changed, job_text, listed_support, one_cable, rated, supported, tripod, varied_job,
+}
 import ./trial { Placement, Reading }
 
 // Says what's recommended for each cable, as in "D100 at 3" or "D100 at 3 on tripod".
@@ -54,8 +56,25 @@ test "at one position the stiffer support is chosen, and the first listed wins a
   expect summary(source.replace(`percent": 1`, `percent": 0.5`)) == [chosen]
 }
 
+// On the tripod, the greatest force is about 11 kN at 3 m, and 6 kN at 1 m.
+test "either force rating moves the damper toward the anchor, or rules it out" {
+  (rating, chosen) =
+    each((15.0, "D100 at 3 on tripod"), (8.0, "D100 at 1 on tripod"), (4.0, "nothing"))
+  source = each(rated(rating, none), rated(none, rating), rated(rating, 99.0), rated(99.0, rating))
+  expect summary(source.replace(`percent": 1`, `percent": 0.05`)) == [chosen]
+}
+
+test "the stronger damper goes to the cable that would overload the other" {
+  strong = jobs.read(one_cable).dampers[0]
+  dampers = [strong, Damper { ..strong, name: "light", max_force_kn: 10.0 }]
+  calm = Cable { ..sample_cable("calm", 1.0), amplitude_mm: 50.0 }
+  windy = sample_cable("windy", 1.0)
+  expect summary(job_text([calm, windy], dampers)) == ["light at 3", "D100 at 3"]
+  expect summary(job_text([windy, calm], dampers)) == ["D100 at 3", "light at 3"]
+}
+
 // The claims on `make` trust the simulation, and this doesn't.
-test "on the exact string, no recommended damper is over 2% short of damping or of stroke" (
+test "on the exact string, no recommended damper misses its damping, stroke or a rating by over 2%" (
   seed: u64,
 ) {
   job = varied_job(seed)
@@ -68,6 +87,9 @@ test "on the exact string, no recommended damper is over 2% short of damping or 
         real = exact.reading(cable, damper, placement.position_m, placement.support, tension, mode)
         expect real.damping_percent >= 0.98 * cable.required_damping_percent
         expect real.stroke_mm <= 1.02 * damper.stroke_mm
+        for rating in [damper.max_force_kn, placement.support?.max_force_kn] {
+          expect real.force_kn <= 1.02 * (rating else continue)
+        }
       }
     }
   }
@@ -123,6 +145,10 @@ fn needed_share(job: Job, cable: Cable, placement: Placement) -> F64? {
     for mode in 1..=job.modes {
       reading = simulate_mode(job, cable, placement, tension, mode)
       if reading.stroke_mm > job.dampers[placement.damper].stroke_mm { return none }
+      for rating in [job.dampers[placement.damper].max_force_kn, placement.support?.max_force_kn] {
+        if reading.force_kn > (rating else continue) { return none }
+      }
+
       share = max(share, cable.required_damping_percent / reading.damping_percent)
     }
   }

@@ -3,7 +3,7 @@ import math
 import unicode
 import ./job { Cable, Job }
 import ./plan { Advice }
-import ./trial { Reading, Trial }
+import ./trial { Placement, Reading, Trial }
 
 pub fn write(job: Job, advice: [Advice], lists_every_trial: Bool) -> Text {
   require advice.size == job.cables.size
@@ -93,12 +93,19 @@ fn cable_section(job: Job, cable: Cable, advice: Advice) -> Text {
     + readings_table(job, cable, nearest)
 }
 
-// Returns the factor by which a trial misses the worse of its two limits.
+// Returns the factor by which a trial misses the worst of its limits.
 fn shortfall(job: Job, cable: Cable, trial: Trial) -> F64 {
-  max(
+  damper = job.dampers[trial.placement.damper]
+  var worst = max(
     cable.required_damping_percent / trial.least_damping_percent(),
-    trial.longest_stroke_mm() / job.dampers[trial.placement.damper].stroke_mm,
+    trial.longest_stroke_mm() / damper.stroke_mm,
   )
+
+  for rating in [damper.max_force_kn, trial.placement.support?.max_force_kn] {
+    worst = max(worst, trial.greatest_force_kn() / (rating else continue))
+  }
+
+  worst
 }
 
 fn describe(job: Job, trial: Trial) -> Text {
@@ -107,7 +114,6 @@ fn describe(job: Job, trial: Trial) -> Text {
 }
 
 fn readings_table(job: Job, cable: Cable, trial: Trial) -> Text {
-  damper = job.dampers[trial.placement.damper]
   var rows: List<List<Text>> = [
     ["stage", "tension kN", "mode", "Hz", "damping %", "halves in s", "stroke mm", "force kN"],
   ]
@@ -123,7 +129,7 @@ fn readings_table(job: Job, cable: Cable, trial: Trial) -> Text {
         half_life(reading),
         rounded_up(reading.stroke_mm, 1),
         rounded_up(reading.force_kn, 2),
-        faults(reading.decays_enough(cable), reading.fits_stroke(damper)),
+        faults(job, cable, trial.placement, [reading]),
       ])
     }
   }
@@ -143,7 +149,7 @@ fn trials_section(job: Job, cable: Cable, trials: [Trial]) -> Text {
       rounded_down(trial.least_damping_percent(), 3),
       rounded_up(trial.longest_stroke_mm(), 1),
       rounded_up(trial.greatest_force_kn(), 2),
-      faults(trial.decays_enough(cable), trial.fits_stroke(job)),
+      faults(job, cable, trial.placement, trial.readings.flat_map(stage => stage)),
     ])
   }
 
@@ -151,11 +157,18 @@ fn trials_section(job: Job, cable: Cable, trials: [Trial]) -> Text {
     + support_table(job, rows, [:left, :right, :left, :right, :right, :right])
 }
 
-table faults(decays_enough: Bool, fits_stroke: Bool) -> Str {
-  true  | true  => ""
-  false | true  => "too little damping"
-  true  | false => "over stroke"
-  false | false => "too little damping, over stroke"
+// Names each limit that any of the readings misses.
+fn faults(job: Job, cable: Cable, placement: Placement, readings: [Reading]) -> Text {
+  damper = job.dampers[placement.damper]
+  support_rating = placement.support?.max_force_kn
+  limits = [
+    (readings.all(reading => reading.decays_enough(cable)), "too little damping"),
+    (readings.all(reading => reading.fits_stroke(damper)), "over stroke"),
+    (readings.all(reading => reading.fits_rating(damper.max_force_kn)), "over damper force"),
+    (readings.all(reading => reading.fits_rating(support_rating)), "over support force"),
+  ]
+
+  limits.filter(((is_met, _)) => not is_met).map(((_, fault)) => fault).join(", ")
 }
 
 // Says in how many seconds the amplitude falls by half. With next to no damping, that has no end.

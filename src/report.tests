@@ -1,5 +1,5 @@
 import ./job as jobs { Damper }
-import ./samples { changed, one_cable, supported, tripod, varied_job }
+import ./samples { changed, one_cable, rated, supported, tripod, varied_job }
 
 // Returns each section's lines, with single spaces between the columns.
 fn sections(report: Str) -> List<List<Text>> {
@@ -50,6 +50,21 @@ test "supports are shown only if a cable lists them, even if they're all rigid" 
   report = full_report(supported([], ["rigid", "rigid"]))
   expect report.count("  clamp m  support  damping %") == 2 and report.count("  rigid    ") == 3
   expect report.contains("C1: fit D100 at 3 m from the anchor.")
+}
+
+// On the tripod, 3 m gives about 0.76% and 11 kN, and 1 m gives about 0.19% and 6 kN.
+test "the nearest miss goes by force over rating, if that's its worst miss" {
+  (rating, position_m) = each((4.0, 3), (2.0, 1))
+  source = each(rated(rating, none), rated(none, rating), rated(rating, 99.0), rated(99.0, rating))
+  expect full_report(source.replace(`percent": 1`, `percent": 0.7`))
+    .contains("The nearest miss is D100 on tripod at {position_m} m.")
+}
+
+test "one more damper is only offered where it's within the ratings" {
+  source = each(rated(8.0, none), rated(none, 8.0)).replace(`"stock": 1`, `"stock": 0`)
+  expect full_report(source.replace(`percent": 1`, `percent": 0.05`))
+    .contains("One more would do: D100 on tripod at 1 m.\n")
+  expect full_report(source.replace(`percent": 1`, `percent": 0.5`)).contains("NO DAMPER passes.")
 }
 
 test "a figure is rounded to its safe side, and by less than its last digit" (millionths: u32) {
@@ -109,10 +124,18 @@ fn support_cell(job: Job, text: Str) -> Text {
   if job.cables.any(cable => cable.clamp_supports is not none) { "{text} " } else { "" }
 }
 
-fn marks(cable: Cable, damper: Damper, damping_percent: F64, stroke_mm: F64) -> Text {
+fn damper_rating(job: Job, trial: Trial) -> F64 {
+  damper_of(job, trial).max_force_kn else F64.infinity()
+}
+
+fn support_rating(trial: Trial) -> F64 { trial.placement.support?.max_force_kn else F64.infinity() }
+
+fn marks(job: Job, cable: Cable, trial: Trial, row: Worst) -> Text {
   var found = List<Text>()
-  if damping_percent < cable.required_damping_percent { found.push(" too little damping") }
-  if stroke_mm > damper.stroke_mm { found.push(" over stroke") }
+  if row.damping_percent < cable.required_damping_percent { found.push(" too little damping") }
+  if row.stroke_mm > damper_of(job, trial).stroke_mm { found.push(" over stroke") }
+  if row.force_kn > damper_rating(job, trial) { found.push(" over damper force") }
+  if row.force_kn > support_rating(trial) { found.push(" over support force") }
   found.join(",")
 }
 
@@ -160,7 +183,7 @@ fn model_readings(heading: Text, job: Job, cable: Cable, trial: Trial) -> List<T
         "{start}{mode} {reading.frequency_hz.to_fixed(2)} "
           + "{rounded_down(reading.damping_percent, 3)} {half_life(reading)} "
           + "{rounded_up(reading.stroke_mm, 1)} {rounded_up(reading.force_kn, 2)}"
-          + marks(cable, damper_of(job, trial), reading.damping_percent, reading.stroke_mm)
+          + marks(job, cable, trial, worst_of(Trial { ..trial, readings: [[reading]] }))
       )
     }
   }
@@ -171,9 +194,10 @@ fn model_readings(heading: Text, job: Job, cable: Cable, trial: Trial) -> List<T
 // It's 1 or less for a trial that passes.
 fn miss_factor(job: Job, cable: Cable, trial: Trial) -> F64 {
   worst = worst_of(trial)
+  lower_rating = min(damper_rating(job, trial), support_rating(trial))
   max(
     cable.required_damping_percent / worst.damping_percent,
-    worst.stroke_mm / damper_of(job, trial).stroke_mm,
+    max(worst.stroke_mm / damper_of(job, trial).stroke_mm, worst.force_kn / lower_rating),
   )
 }
 
@@ -206,7 +230,7 @@ fn model_trial(job: Job, cable: Cable, trial: Trial) -> Text {
     + support_cell(job, trial.placement.support?.name else "rigid")
     + "{rounded_down(worst.damping_percent, 3)} "
     + "{rounded_up(worst.stroke_mm, 1)} {rounded_up(worst.force_kn, 2)}"
-    + marks(cable, damper, worst.damping_percent, worst.stroke_mm)
+    + marks(job, cable, trial, worst)
 }
 
 test "the report of any job says just what's in its plan" (seed: u64) {

@@ -1,7 +1,7 @@
 // Jobs for the tests of several modules.
 import json
 import random
-import ./job { Cable, Damper, Job, Support }
+import ./job { Cable, Damper, Job, Quantity, Support }
 
 // Waves run at 200 m/s in the first stage and 250 m/s in the second, so the slowest mode is at 1 Hz
 // and then 1.25 Hz.
@@ -22,6 +22,12 @@ pub fn supported(supports: List<Support>, clamp_supports: List<Text>) -> Text {
 
 pub const tripod = Support { name: "tripod", stiffness_kn_per_m: 2000.0 }
 
+// Returns `one_cable` with both of its clamps on the tripod, and these force ratings.
+pub fn rated(damper_kn: Quantity?, tripod_kn: Quantity?) -> Text {
+  supported([Support { ..tripod, max_force_kn: tripod_kn }], ["tripod", "tripod"])
+    .replace(`"stock": 1`, `"stock": 1, "max_force_kn": ` + json.encode(damper_kn))
+}
+
 // Returns a job of two stages and two modes.
 pub fn job_text(cables: List<Cable>, dampers: List<Damper>) -> Text {
   `{"stages": ["1", "2"], "modes": 2, "segments": 40, `
@@ -30,7 +36,7 @@ pub fn job_text(cables: List<Cable>, dampers: List<Damper>) -> Text {
 
 // Returns a small, realistic job in which no two numbers are alike, so that using one in place of
 // another shows. The limits are such that some trials pass and some fail. About half of
-// these jobs have supports.
+// these jobs have supports, and about half have force ratings.
 pub fn varied_job(seed: u64) -> Job {
   var rng = random.new(seed)
   modes = 1 + rng.below(3)
@@ -74,6 +80,11 @@ pub fn varied_job(seed: u64) -> Job {
     }
   }
 
+  if rng.below(2) == 0 {
+    for edit damper in dampers { damper.max_force_kn = some_rating(edit rng) }
+    for edit support in supports { support.max_force_kn = some_rating(edit rng) }
+  }
+
   job.read(
     "\{\"stages\": {json.encode(stages)}, \"modes\": {modes}, \"segments\": {20 * modes}, "
       + "\"supports\": {json.encode(supports)}, "
@@ -93,6 +104,10 @@ fn add_supports(edit cable: Cable, supports: [Support], edit rng: random.Rng) {
 pub fn listed_support(job: Job, cable: Cable, clamp: Int) -> Support? {
   names = try cable.clamp_supports
   job.supports.filter(support => support.name == names[clamp]).first()
+}
+
+fn some_rating(edit rng: random.Rng) -> Quantity? {
+  if rng.below(4) == 0 { none } else { between(edit rng, 1.0, 30.0) }
 }
 
 fn between(edit rng: random.Rng, low: F64, high: F64) -> F64 {

@@ -46,6 +46,13 @@ pub fn simulate_mode(
     decay.measure(setup_for(job, cable, placement, tension_kn), mode).stroke * cable.amplitude_mm,
   )
 
+  // So is the force, which is at this stage's tension.
+  claim identical(
+    result.force_kn,
+    decay.measure(setup_for(job, cable, placement, tension_kn), mode).force * tension_kn
+      * cable.amplitude_mm / (1000.0 * cable.length_m / F64(job.segments)),
+  )
+
   found = decay.measure(setup_for(job, cable, placement, tension_kn), mode)
   segment_mm = 1000.0 * cable.length_m / F64(job.segments)
   Reading {
@@ -152,13 +159,26 @@ pub fn Reading.decays_enough(self, cable: Cable) -> Bool {
 
 pub fn Reading.fits_stroke(self, damper: Damper) -> Bool { @stroke_mm <= damper.stroke_mm }
 
-pub fn Trial.decays_enough(self, cable: Cable) -> Bool {
+pub fn Reading.fits_rating(self, max_force_kn: Quantity?) -> Bool {
+  @force_kn <= (max_force_kn else return true)
+}
+
+fn Trial.decays_enough(self, cable: Cable) -> Bool {
   @readings.all(stage => stage.all(reading => reading.decays_enough(cable)))
 }
 
-pub fn Trial.fits_stroke(self, job: Job) -> Bool {
+fn Trial.fits_stroke(self, job: Job) -> Bool {
   damper = job.dampers[@placement.damper]
   @readings.all(stage => stage.all(reading => reading.fits_stroke(damper)))
+}
+
+// The damper and its support are in series, so they carry the same force.
+fn Trial.fits_ratings(self, job: Job) -> Bool {
+  damper = job.dampers[@placement.damper]
+  @readings.all(stage => stage.all(reading => {
+    reading.fits_rating(damper.max_force_kn)
+      and reading.fits_rating(@placement.support?.max_force_kn)
+  }))
 }
 
 pub spec fn Trial.meets_limits(self, job: Job, cable: Cable) -> Bool {
@@ -166,6 +186,10 @@ pub spec fn Trial.meets_limits(self, job: Job, cable: Cable) -> Bool {
     every reading in stage {
       reading.damping_percent >= cable.required_damping_percent
         and reading.stroke_mm <= job.dampers[@placement.damper].stroke_mm
+        and (if job.dampers[@placement.damper].max_force_kn is some(rating) {
+          reading.force_kn <= rating
+        })
+        and (if @placement.support?.max_force_kn is some(rating) { reading.force_kn <= rating })
     }
   }
 }
@@ -173,7 +197,7 @@ pub spec fn Trial.meets_limits(self, job: Job, cable: Cable) -> Bool {
 pub fn Trial.passes(self, job: Job, cable: Cable) -> Bool {
   claim result == @meets_limits(job, cable)
 
-  @decays_enough(cable) and @fits_stroke(job)
+  @decays_enough(cable) and @fits_stroke(job) and @fits_ratings(job)
 }
 
 pub fn Trial.least_damping_percent(self) -> F64 { -@largest(reading => -reading.damping_percent) }

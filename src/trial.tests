@@ -1,7 +1,7 @@
 import math
 import ./exact
 import ./job as jobs
-import ./samples { changed, listed_support, one_cable, supported, tripod, varied_job }
+import ./samples { changed, listed_support, one_cable, rated, supported, tripod, varied_job }
 
 const example: Str = embed "../examples/bridge.json"
 
@@ -137,6 +137,19 @@ test "one bad reading fails a trial, wherever it is, and one right at the limits
     Reading { ..limit, stroke_mm: F64.nan() },
   )
 
+  expect not trial.passes(job, job.cables[0])
+}
+
+test "one force over either rating fails a trial, wherever it is, and one right at it doesn't" {
+  job = jobs.read(each(rated(7.0, none), rated(none, 7.0), rated(7.0, 9.0), rated(9.0, 7.0)))
+  limit = Reading { frequency_hz: 1.0, damping_percent: 1.0, stroke_mm: 50.0, force_kn: 7.0 }
+  var trial = Trial {
+    placement: placements(job, job.cables[0])[1],
+    readings: List.filled(2, List.filled(2, limit)),
+  }
+
+  expect trial.passes(job, job.cables[0])
+  trial.readings[each(0, 1)][each(0, 1)].force_kn = each(7.000001, F64.nan())
   expect not trial.passes(job, job.cables[0])
 }
 
