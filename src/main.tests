@@ -111,6 +111,48 @@ test "a time step or a clamp that's right at its limit is simulated" with scenar
   })
 }
 
+// The owner's jobs and their reports. The figures are the exact cable's, which 400 segments match
+// to the last digit.
+const cases = embed "../test/cases/"
+
+fn case_file(name: Str) -> Text {
+  (_, contents) = cases.first_where(file => file.0 == name) else panic("the case exists")
+  contents.utf8_lossy()
+}
+
+test "the owner's jobs with supports and ratings get the owner's reports" with scenarios {
+  (name, command, exit_code) = each(
+    ("soft_tripod", "- --all", 0),
+    ("tied_supports", "- --all", 0),
+    ("rated_damper", "- --all", 0),
+    ("every_fault", "- --all", 1),
+    ("short_stock", "-", 1),
+  )
+
+  with_tool(() => {
+    expect run_command(command, input: case_file("{name}.json"))
+      == CommandResult { exit_code, stdout: case_file("{name}.out") }
+  })
+}
+
+test "a job with a mistake in its supports is refused, with no report" with scenarios {
+  (from, to, reason) = each(
+    (`["tripod"]`, `["jack"]`, `cable S6: no support is named "jack"`),
+    ("[3.6]", "[2.8, 3.6]", "cable S6: it has 1 support for 2 clamp positions"),
+    (
+      "1200}",
+      `1200}, {"name": "rigid", "stiffness_kn_per_m": 50000}`,
+      "a support can't be named rigid, since rigid is built in",
+    ),
+    (`["tripod"]`, `["\u001b[2J\n"]`, `cable S6: no support is named "\x1b[2J\x0a"`),
+  )
+
+  with_tool(() => {
+    expect run_command("-", input: case_file("soft_tripod.json").replace(from, to))
+      == CommandResult { exit_code: 2, stderr: "dampers: {reason}\n" }
+  })
+}
+
 test "a reader that goes away ends the tool with 141" with scenarios {
   with_tool(() => {
     process = start_command("job.json")
