@@ -2,8 +2,9 @@
 
 While one stay of a bridge is replaced, its neighbors carry a different tension at each stage, and
 may shake in the wind. `dampers` simulates each of them with every damper at every clamp position
-that you list. It recommends one damper and position for each cable, within your stock, and tells
-you the force and stroke to expect.
+that you list, on the support that it would have there. It recommends one damper, position and
+support for each cable, within your stock and your equipment's force ratings, and tells you the
+force and stroke to expect.
 
     stet build -o tmp/dampers
     tmp/dampers examples/bridge.json
@@ -21,16 +22,19 @@ every cable has a damper, 1 if one hasn't, 2 if the job is refused and 3 if the 
 It's 141 if the output's reader has gone, as after `| head`, and 102 if memory was refused.
 
 ## The job
-A job is a JSON file, such as [examples/bridge.json](examples/bridge.json).
+A job is a JSON file, such as [examples/bridge.json](examples/bridge.json). For one with supports
+and ratings, see [this job](test/cases/short_stock.json) and [its report](test/cases/short_stock.out).
 
 | Field | Meaning |
 |-|-|
 | `stages` | The names of the work stages. |
 | `modes` | Modes 1 to this one are tested. |
-| `dampers` | Each has a `name`, a viscous `coefficient_kn_s_per_m`, a `stroke_mm` **from end to end**, and a `stock`. |
-| `cables` | Each has a `name`, a `length_m`, a `mass_kg_per_m` and the next four. Leave out the cable that's being replaced. |
+| `dampers` | Each has a `name`, a viscous `coefficient_kn_s_per_m`, a `stroke_mm` **from end to end**, a `stock`, and optionally a `max_force_kn`. |
+| `supports` | Optional. The struts or tripods that a damper may stand on. Each has a `name`, a `stiffness_kn_per_m`, and optionally a `max_force_kn`. They have no stock. |
+| `cables` | Each has a `name`, a `length_m`, a `mass_kg_per_m` and the next five. Leave out the cable that's being replaced. |
 | `tensions_kn` | One for each stage. |
 | `clamp_positions_m` | Distances from the anchor that can be reached. None may be over 0.4 × length / (`modes` + 1), since farther out the modes can't be measured apart. |
+| `clamp_supports` | Optional. The name of a support for each position, in order. List a position again to try it with another support. `rigid` is always available, and has no give and no force limit. Without this field, the cable is on `rigid` everywhere. |
 | `amplitude_mm` | How far the wind swings the cable to either side, at its widest point. Stroke and force are in proportion to it. |
 | `required_damping_percent` | The least damping ratio. 0.5% is a logarithmic decrement of about 0.031. |
 | `segments` | Optional. The links in the chain of masses: at least 20 for each mode, and by default at least 100. Ten times as many take 100 times as long. |
@@ -42,25 +46,30 @@ loses energy. On four cores, 20 cables with 6 stages, 5 modes, 4 dampers and 8 p
 2 seconds. With 20 modes they take about 50.
 
 The cable is an ideal taut string, with no sag, bending stiffness or damping of its own, and the
-damper is linear, on a rigid support. **Sag, stiffness and a support that gives can all leave a real
-cable with less damping than this,** so allow for them in the damping that you require. No margin is
-added for the simulation's own error either, so allow 3% for that, in both damping and stroke.
+damper is linear. A support is a weightless linear spring in series with the damper, so both carry
+the same force, and the stroke is the damper's own travel. **Sag, bending stiffness and any give that
+you don't list can all leave a real cable with less damping than this,** so allow for them in the
+damping that you require. No margin is added for the simulation's own error either, so allow 3% for
+that, in damping, stroke and force.
 
 ## What's proved, and what isn't
 Proved, for every job that gets a plan:
 - In the simulation, a recommended damper gives the required damping within its stroke, for every
-  tested mode at every stage. Its position is one that you listed, and its stroke is scaled to that
-  cable's own amplitude.
+  tested mode at every stage. Its position and support are a pair that you listed, and a support
+  other than `rigid` is never simulated as rigid.
+- In the simulation, its force is within its own rating and its support's, for every tested mode at
+  every stage. Its stroke and force are scaled to that cable's own amplitude.
 - No more dampers are assigned than are in stock.
-- Every damper is tried at every position. No other choice among those that pass would serve more
-  cables from your stock.
+- Every damper is tried at every listed pair of position and support. No other choice among those
+  that pass, ratings included, would serve more cables from your stock.
 - No accepted job has a time step in which a wave crosses more than one segment (to one part in
   10^12), on any cable at any stage. The check of the time step refuses no step that's within that
   one segment, even one right at the limit.
-- An accepted job has a stage and a cable, and no two of its stages, cables or dampers share a name.
-  Each cable has a clamp position, none is past the limit, and there are enough segments.
-- The job that's planned has the stages, modes, cables, dampers, segments and time step that you
-  entered.
+- An accepted job has a stage and a cable, and no two of its stages, cables, dampers or supports share
+  a name. Each cable has a clamp position, none is past the limit, and there are enough segments.
+  Each position is on `rigid` or on one of the job's supports, and none of those is named `rigid`.
+- The job that's planned has the stages, modes, cables, dampers, supports, segments and time step
+  that you entered.
 
 The proofs begin once the JSON has been decoded, take the simulation's readings as given, and end
 with the plan before it's printed. They don't say that a run finishes, or that it can't stop with an
@@ -68,15 +77,19 @@ internal error.
 
 Only tested:
 - The simulation itself. Damping, frequency, stroke and force agree with the exact solution for a
-  taut string to 3%, and the error may be on either side. That's tested in modes 1 to 10, and in a
-  sample of higher ones up to 100. Higher modes are accepted, but the tests don't reach them. (Runs
-  by hand of modes 200, 800 and 1,000 were within 3% too.) The chain loses just the energy that the
-  damper absorbs.
-- The conversion to real units. Generated jobs' readings and recommendations are compared with the
-  exact solution, and one job's readings with the usual design formulas.
-- That each damper is at its best position, and the plan is the one with the most to spare. Small
-  plans are compared with a search of every choice, and larger sharings with a library's.
-- The printed report, including the nearest miss. It's compared with a plain model of it.
+  taut string to 3%, on supports from rigid to very soft, and the error may be on either side.
+  That's tested in modes 1 to 10, and in a sample of higher ones up to 100. Higher modes are
+  accepted, but the tests don't reach them. (Runs by hand of modes 200, 800 and 1,000 were within 3%
+  too, and so were 200 and 500 on supports.) The chain loses just the energy that the damper
+  absorbs.
+- The conversion to and from real units, including a support's stiffness. Generated jobs' readings
+  and recommendations are compared with the exact solution, and one job's readings with the usual
+  design formulas.
+- That each damper is at its best position and support, that the first listed wins a tie, and that
+  the plan is the one with the most to spare. Small plans are compared with a search of every
+  choice, and larger sharings with a library's.
+- The printed report, including the support that it names and the nearest miss. It's compared with
+  a plain model of it.
 - The exit code.
 - Decoding the JSON, which names count as the same, and the limits on clamps and segments.
 - That a sound job is accepted, and the time step or clamp position that a refusal suggests.
