@@ -23,7 +23,8 @@ It's 141 if the output's reader has gone, as after `| head`, and 102 if memory w
 
 ## The job
 A job is a JSON file, such as [examples/bridge.json](examples/bridge.json). For one with supports
-and ratings, see [this job](test/cases/short_stock.json) and [its report](test/cases/short_stock.out).
+and ratings, see [this job](test/cases/short_stock.json) and [its
+report](test/cases/short_stock.out).
 
 | Field | Meaning |
 |-|-|
@@ -47,10 +48,10 @@ loses energy. On four cores, 20 cables with 6 stages, 5 modes, 4 dampers and 8 p
 
 The cable is an ideal taut string, with no sag, bending stiffness or damping of its own, and the
 damper is linear. A support is a weightless linear spring in series with the damper, so both carry
-the same force, and the stroke is the damper's own travel. **Sag, bending stiffness and any give that
-you don't list can all leave a real cable with less damping than this,** so allow for them in the
-damping that you require. No margin is added for the simulation's own error either, so allow 3% for
-that, in damping, stroke and force.
+the same force, and the stroke is the damper's own travel. **Sag, bending stiffness and any give
+that you don't list can all leave a real cable with less damping than this,** so allow for them in
+the damping that you require. No margin is added for the simulation's own error either, so allow 3%
+for that, in damping, stroke and force.
 
 ## What's proved, and what isn't
 Proved, for every job that gets a plan:
@@ -65,9 +66,10 @@ Proved, for every job that gets a plan:
 - No accepted job has a time step in which a wave crosses more than one segment (to one part in
   10^12), on any cable at any stage. The check of the time step refuses no step that's within that
   one segment, even one right at the limit.
-- An accepted job has a stage and a cable, and no two of its stages, cables, dampers or supports share
-  a name. Each cable has a clamp position, none is past the limit, and there are enough segments.
-  Each position is on `rigid` or on one of the job's supports, and none of those is named `rigid`.
+- An accepted job has a stage and a cable, and no two of its stages, cables, dampers or supports
+  share a name. Each cable has a clamp position, none is past the limit, and there are enough
+  segments. Each position is on `rigid` or on one of the job's supports, and none of those is named
+  `rigid`.
 - The job that's planned has the stages, modes, cables, dampers, supports, segments and time step
   that you entered.
 

@@ -74,7 +74,7 @@ test "the stronger damper goes to the cable that would overload the other" {
 }
 
 // The claims on `make` trust the simulation, and this doesn't.
-test "on the exact string, no recommended damper misses its damping, stroke or a rating by over 2%" (
+test "on the exact string, no recommended damper is 2% past its damping, stroke or a rating" (
   seed: u64,
 ) {
   job = varied_job(seed)

@@ -30,7 +30,7 @@ test "readings agree with the handbook, in each mode at each tension" {
   expect (reading.force_kn / (force / 1000.0)).is_near(1.0, 0.05)
 }
 
-test "each reading is that of the exact string, for its own cable, damper, support, stage and mode" (
+test "each reading is the exact string's, for its own cable, damper, support, stage and mode" (
   seed: u64,
 ) {
   job = varied_job(seed)
