@@ -1,7 +1,11 @@
 # Notes
 
 ## Open questions about the spec
-None.
+1. Should a fitted damper that passes stay up even if that costs another cable its damper? The
+   ticket for `fitted` says that it's kept, but doesn't mention rule 7, and the two can clash. Say
+   that your one VD-90 is on S6, which a spare VD-40 would also suit, and S8 now needs a VD-90.
+   Keeping it would leave S8 bare. For now rule 7 wins: the VD-90 moves, and the report says why.
+   If you'd rather save the trip, rule 7 needs an exception for what's kept.
 
 ## Rules that must always hold
 1. A damper that's recommended makes every tested mode die away as fast as I required, at every
@@ -17,6 +21,8 @@ None.
    support, to 3%, however soft or stiff the support. They aren't artifacts of the simulation.
 7. As many cables get a damper as my stock and the ratings allow, and I'm told of each one that
    doesn't.
+8. I'm told to keep a damper only if it's the one that I entered for that cable, at that position
+   and on that support.
 
 ## Other rules that a user would notice
 - Every mode is taken to reach the cable's amplitude.
@@ -29,11 +35,19 @@ None.
 - A time step or a clamp position that's exactly at its limit is accepted. To allow for rounding, so
   is one that's over by up to one part in 10^13. Neither limit depends on the support.
 - One clamp that's too far out refuses the whole job.
-- Every damper is tried at every listed pair of position and support. Each kind goes on the passing
-  pair where its weakest mode, at its worst stage, is damped most. The first listed wins a tie.
-- Of the plans that serve the most cables, the one with the most to spare is chosen: the least total
-  of required damping over damping given. So when stock is short, it's usually the hardest cables
-  that go without.
+- Every damper is tried at every listed pair of position and support. Unless it's kept, each kind
+  goes on the passing pair where its weakest mode, at its worst stage, is damped most. The first
+  listed wins a tie.
+- Of the plans that serve the most cables, those that keep the most fitted dampers come first. Of
+  those, the one with the most to spare is chosen: the least total of required damping over damping
+  given. So when stock is short, it's usually the hardest cables that go without.
+- So a fitted damper that passes is kept, even where another damper or position would damp more,
+  unless rule 7 needs it elsewhere. Then its cable always gets another kind. A cable whose fitted
+  damper fails is planned like any other, and that damper is shared with the rest.
+- A kept damper counts in `used`. Its row in the summary ends with `kept`, and its sentence has
+  `keep` in place of `fit`.
+- A fitted damper that isn't kept gets a line just before its cable's sentence. That says that it
+  `won't do`, with the faults that `--all` gives, or that it `passes, but another cable needs it`.
 - A damper with a stock of 0 is still tried, so that the report can say what to order. It offers
   only what passes.
 - The nearest miss is the trial that misses the worst of all its limits by the smallest factor. For
@@ -49,6 +63,9 @@ None.
 - A job needs a stage and a cable, and each cable a clamp position. An unknown field is refused.
 - `clamp_supports` is refused unless it has a name for each position, even if it's empty, and each
   is spelled exactly as `rigid` or a support's name is. A support that no cable uses is fine.
+- `fitted` is refused unless its damper is spelled exactly as one of the job's is, and its position
+  and support are exactly one of that cable's listed pairs. So is a job with more of a kind fitted
+  than its `stock`, whether or not they pass. A `fitted` or a `support` that's `null` is left out.
 - Two stages, cables, dampers or supports can't have the same name, and no support can be named
   `rigid`. Case, the kind or width of a space, and characters that can't be seen don't make a name
   different. Letters of two alphabets that look alike, such as a Latin and a Cyrillic A, do.
