@@ -33,7 +33,14 @@ pub data Cable is Json {
 
   // One for each position. They aren't Names, so that even a blank one is refused with its cable.
   clamp_supports: List<Text>? = none,
+  fitted: Fitted? = none,
 }
+
+// The damper that's on a cable already. Any text or number is read, so that a wrong one is refused
+// with its cable.
+pub data Fitted is Json { damper: Text, clamp_position_m: F64, support: Text? = none }
+
+pub fn Fitted.support_name(self) -> Text { @support else rigid }
 
 pub data Damper is Json {
   name: Name,
@@ -89,6 +96,10 @@ pub type Job {
   // Every clamp has a support.
   claim every cable in @cables { cable.has_known_supports(@supports) }
 
+  // What's fitted is one of the job's dampers at a listed pair, and is counted in the stock.
+  claim every cable in @cables { cable.has_known_fitted(@dampers) }
+  claim owns_all_fitted(@cables, @dampers)
+
   // No job has a time step that's too long for any cable at any stage.
   claim if @time_step_s is some(step) { waves_cross_at_most(1.0 + 1e-12, step, @cables, @segments) }
 
@@ -102,6 +113,21 @@ spec fn Cable.has_known_supports(self, supports: [Support]) -> Bool {
   names = @clamp_supports else return true
   names.size == @clamp_positions_m.size and every name in names {
     name == rigid or any support in supports { support.name == name }
+  }
+}
+
+spec fn Cable.has_known_fitted(self, dampers: [Damper]) -> Bool {
+  fitted = @fitted else return true
+  (any damper in dampers { damper.name == fitted.damper })
+    and any clamp, position_m in @clamp_positions_m {
+      listed_name = if @clamp_supports is some(names) { names.get(clamp) } else { rigid }
+      position_m == fitted.clamp_position_m and listed_name == (fitted.support else rigid)
+    }
+}
+
+spec fn owns_all_fitted(cables: [Cable], dampers: [Damper]) -> Bool {
+  every damper in dampers {
+    cables.count(cable => cable.fitted?.damper == damper.name) <= damper.stock
   }
 }
 
@@ -203,6 +229,8 @@ fn accept(file: JobFile) -> Job {
   supports = file.supports else []
   check_supports(supports)
   for cable in file.cables { check_clamp_supports(cable, supports) }
+  for cable in file.cables { check_fitted(cable, file.dampers) }
+  check_fitted_stock(file.cables, file.dampers)
 
   needed = decay.segments_per_mode * file.modes
   segments = file.segments else max(needed, least_default_segments)
@@ -266,6 +294,39 @@ fn check_clamp_supports(cable: Cable, supports: [Support]) {
   for name in names {
     if name != rigid and not supports.any(support => support.name == name) {
       fail cable.refusal("no support is named \"{name}\"")
+    }
+  }
+}
+
+fn check_fitted(cable: Cable, dampers: [Damper]) {
+  claim succeeds == cable.has_known_fitted(dampers)
+
+  fitted = cable.fitted else return
+  if not dampers.any(damper => damper.name == fitted.damper) {
+    fail cable.refusal("no damper is named \"{fitted.damper}\"")
+  }
+
+  for clamp, position_m in cable.clamp_positions_m {
+    listed_name = if cable.clamp_supports is some(names) { names.get(clamp) } else { rigid }
+    if position_m == fitted.clamp_position_m and listed_name == fitted.support_name() { return }
+  }
+
+  fail cable.refusal(
+    "the fitted {fitted.damper} is at {fitted.clamp_position_m} m on \"{fitted.support_name()}\", "
+      + "which isn't a listed pair of position and support"
+  )
+}
+
+fn check_fitted_stock(cables: [Cable], dampers: [Damper]) {
+  claim succeeds == owns_all_fitted(cables, dampers)
+
+  for damper in dampers {
+    count = cables.count(cable => cable.fitted?.damper == damper.name)
+    if count > damper.stock {
+      fitted_on = count.with_noun("cable", "cables")
+      fail Refusal {
+        message: "damper {damper.name}: it's fitted on {fitted_on}, but its stock is {damper.stock}",
+      }
     }
   }
 }

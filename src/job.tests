@@ -1,4 +1,6 @@
-import ./samples { changed, one_cable, rated, supported, tripod, varied_job }
+import ./samples {
+  at_1_m, changed, job_text, one_cable, rated, supported, tripod, varied_job, with_fitted,
+}
 
 fn refusal(source: Str) -> Text {
   _ = read(source) catch e { return e.message }
@@ -252,8 +254,71 @@ test "a support changes neither the time step's limit nor the clamp's" {
   expect refusal(source.replace("[1, 3]", "[1, 13.34]")).contains("keep within 13.33 m")
 }
 
+test "what's fitted is read, and is on rigid unless it names a support" {
+  fitted = each(at_1_m, Fitted { ..at_1_m, support: "rigid" })
+  source = each("{one_cable}", supported([tripod], ["rigid", "tripod"]))
+  expect read(with_fitted(source, fitted)).cables[0].fitted == fitted
+}
+
+test "a null is the same as leaving out what's fitted, or its support" {
+  expect read(changed(`"C1"`, `"C1", "fitted": null`)).cables[0].fitted is none
+  fitted = `"fitted": {"damper": "D100", "clamp_position_m": 1, "support": null}`
+  expect read(changed(`"C1"`, `"C1", ` + fitted)).cables[0].fitted == at_1_m
+}
+
+test "what's fitted needs a damper and a position, and has no unknown field" {
+  (fitted, reason) = each(
+    (`{"damper": "D100"}`, `fitted.clamp_position_m": is needed`),
+    (`{"clamp_position_m": 1}`, `fitted.damper": is needed`),
+    (`{"damper": "D100", "clamp_position_m": 1, "suport": "rigid"}`, "suport isn't allowed"),
+  )
+
+  expect refusal(changed(`"C1"`, `"C1", "fitted": ` + fitted)).contains(reason)
+}
+
+test "a fitted damper has to be spelled exactly" {
+  damper = each("D90", "d100", "D100 ", "D\u{200b}100", "C1", "", "a\nb")
+  expect refusal(with_fitted(one_cable, Fitted { ..at_1_m, damper }))
+    == "cable C1: no damper is named \"{damper}\""
+}
+
+test "a fitted position and support have to be listed together" {
+  clamp_position_m = each(1.0, 3.0, 2.0, 1.0000001, 0.0, -1.0, 1e10)
+  support: Text? = each(none, "rigid", "tripod", "Rigid", "Tripod", "jack", "")
+  name = support else "rigid"
+  (source, at_3_m) =
+    each(("{one_cable}", "rigid"), (supported([tripod], ["rigid", "tripod"]), "tripod"))
+  message = refusal(with_fitted(source, Fitted { ..at_1_m, clamp_position_m, support }))
+  if (clamp_position_m, name) == (1.0, "rigid") or (clamp_position_m, name) == (3.0, at_3_m) {
+    expect message == "accepted"
+  } else {
+    expect message
+      == "cable C1: the fitted D100 is at {clamp_position_m} m on \"{name}\", "
+        + "which isn't a listed pair of position and support"
+  }
+}
+
+test "no more of a kind can be fitted than its stock" {
+  sample = read(one_cable)
+  (count, stock) = (each(0..=3), each(0..=3))
+  cables = List.filled_by(4, index => Cable {
+    ..sample.cables[0],
+    name: "C{index}",
+    fitted: if index < count { at_1_m } else { Fitted { ..at_1_m, damper: "spare" } },
+  })
+
+  spare = Damper { ..sample.dampers[0], name: "spare", stock: 4 }
+  message = refusal(job_text(cables, [spare, Damper { ..sample.dampers[0], stock }]))
+  expect message
+    == if count <= stock {
+      "accepted"
+    } else {
+      "damper D100: it's fitted on {count.with_noun("cable", "cables")}, but its stock is {stock}"
+    }
+}
+
 test "a damaged file is read or refused, and never panics" (position: u16, new_byte: u8?) {
-  var source = each("{one_cable}", rated(20.0, 30.0)).into_bytes()
+  var source = each("{one_cable}", rated(20.0, 30.0), with_fitted(one_cable, at_1_m)).into_bytes()
   index = Int(position) % source.size
   if new_byte is some(byte) { source[index] = byte } else { source.truncate(index) }
   _ = read(source) catch e {

@@ -1,7 +1,7 @@
 // Jobs for the tests of several modules.
 import json
 import random
-import ./job { Cable, Damper, Job, Quantity, Support }
+import ./job { Cable, Damper, Fitted, Job, Quantity, Support }
 
 // Waves run at 200 m/s in the first stage and 250 m/s in the second, so the slowest mode is at 1 Hz
 // and then 1.25 Hz.
@@ -27,6 +27,13 @@ pub fn rated(damper_kn: Quantity?, tripod_kn: Quantity?) -> Text {
   supported([Support { ..tripod, max_force_kn: tripod_kn }], ["tripod", "tripod"])
     .replace(`"stock": 1`, `"stock": 1, "max_force_kn": ` + json.encode(damper_kn))
 }
+
+// Returns `one_cable`, or a job that's made from it, with this damper fitted.
+pub fn with_fitted(source: Str, fitted: Fitted) -> Text {
+  source.replace(`"amplitude_mm"`, `"fitted": ` + json.encode(fitted) + `, "amplitude_mm"`)
+}
+
+pub const at_1_m = Fitted { damper: "D100", clamp_position_m: 1.0 }
 
 // Returns a job of two stages and two modes.
 pub fn job_text(cables: List<Cable>, dampers: List<Damper>) -> Text {
