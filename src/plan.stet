@@ -3,8 +3,9 @@ import ./job { Cable, Job }
 import ./stock
 import ./trial { Trial, run_all, simulate_mode, try_everything }
 
-// All that was tried on one cable, and what to fit, if anything will do and is in stock.
-pub data Advice { trials: List<Trial>, recommended: Trial? }
+// All that was tried on one cable, and what to fit, if anything will do and is in stock. It's kept
+// if it's what the cable has already.
+pub data Advice { trials: List<Trial>, recommended: Trial?, is_kept: Bool }
 
 // Returns the advice for each of the job's cables.
 pub fn make(job: Job) -> List<Advice> {
@@ -44,6 +45,16 @@ pub fn make(job: Job) -> List<Advice> {
       chosen.placement.is_listed(job, cable) and chosen.is_complete(job, cable)
     }
   }
+
+  // A damper is kept only if it's the one that was entered, at that position and on that support.
+  // And that one is never recommended as if it were new.
+  claim every index, cable in job.cables {
+    result[index].is_kept
+      == (result[index].recommended is some(chosen) and was_entered(job, cable, chosen))
+  }
+
+  // A fitted damper that passes is never moved along its cable, or to another support there.
+  claim every index, cable in job.cables { stays_put(job, cable, result[index]) }
 
   // No more dampers are assigned than are in stock.
   claim every kind, damper in job.dampers {
@@ -96,15 +107,45 @@ pub spec fn has_passing(job: Job, cable: Cable, trials: [Trial], kind: Size) -> 
   }
 }
 
+pub spec fn was_entered(job: Job, cable: Cable, trial: Trial) -> Bool {
+  cable.fitted is some(fitted)
+    and job.dampers.get(trial.placement.damper)?.name == fitted.damper
+    and trial.placement.position_m == fitted.clamp_position_m
+    and (trial.placement.support?.name else "rigid") == (fitted.support else "rigid")
+}
+
+// If what's fitted passes, and the cable gets that kind of damper, then it's kept.
+pub spec fn stays_put(job: Job, cable: Cable, advice: Advice) -> Bool {
+  advice.is_kept or not any trial in advice.trials {
+    was_entered(job, cable, trial)
+      and trial.meets_limits(job, cable)
+      and advice.recommended?.placement.damper == trial.placement.damper
+  }
+}
+
 fn advise(job: Job, cable: Cable, trials: [Trial], share: Size?) -> Advice {
   claim identical(result.trials, trials) and result.recommended?.placement.damper == share
   claim if result.recommended is some(chosen) {
     chosen.meets_limits(job, cable) and any trial in trials { identical(trial, chosen) }
   }
 
-  kind = share else return Advice { trials, recommended: none }
-  chosen = best_passing(job, cable, trials, kind) else panic("only a kind that passes is offered")
-  Advice { trials, recommended: chosen }
+  kind = share else return Advice { trials, recommended: none, is_kept: false }
+  chosen = choose(job, cable, trials, kind) else panic("only a kind that passes is offered")
+  Advice { trials, recommended: chosen, is_kept: chosen.placement.is_fitted(job, cable) }
+}
+
+// Returns where this kind of damper would go: where it's fitted, if it passes there, or else where
+// it does best.
+fn choose(job: Job, cable: Cable, trials: [Trial], kind: Size) -> Trial? {
+  claim (result is not none) == has_passing(job, cable, trials, kind)
+
+  in_place = trials.first_where(trial => {
+    trial.placement.damper == kind
+      and trial.placement.is_fitted(job, cable)
+      and trial.passes(job, cable)
+  })
+
+  in_place else best_passing(job, cable, trials, kind)
 }
 
 // Of the trials that this kind of damper passes, returns the one whose slowest decay is fastest, or
@@ -117,16 +158,19 @@ pub fn best_passing(job: Job, cable: Cable, trials: [Trial], kind: Size) -> Tria
     .max_by(trial => trial.least_damping_percent())
 }
 
-// An offer's cost is the share of its damping that the cable needs, in millionths. So the cheapest
-// plan is the one with the most to spare.
+// An offer's cost is the share of its damping that the cable needs, in millionths, and a trip
+// unless it's fitted already. One trip outweighs every cable's share. So of the plans that serve
+// the most cables, the cheapest keeps the most dampers, and then has the most to spare.
 fn offers_for(job: Job, cable: Cable, trials: [Trial]) -> stock.Offers {
   claim every kind in 0..job.dampers.size {
     stock.has_offer(result, kind) == has_passing(job, cable, trials, kind)
   }
 
+  trip_cost = 1_000_000 * job.cables.size + 1
   List.filled_by(job.dampers.size, kind => {
-    best = try best_passing(job, cable, trials, kind)
-    needed_share = cable.required_damping_percent / best.least_damping_percent()
-    u32((1e6 * needed_share).round().to_int(0, 1_000_000) else panic("the trial passed"))
+    chosen = try choose(job, cable, trials, kind)
+    needed_share = cable.required_damping_percent / chosen.least_damping_percent()
+    millionths = (1e6 * needed_share).round().to_int(0, 1_000_000) else panic("the trial passed")
+    if chosen.placement.is_fitted(job, cable) { millionths } else { millionths + trip_cost }
   })
 }

@@ -1,17 +1,19 @@
 import ./exact
-import ./job as jobs { Damper, Support }
+import ./job as jobs { Damper, Fitted, Support }
 import ./samples {
-  changed, job_text, listed_support, one_cable, rated, supported, tripod, varied_job,
+  at_1_m, changed, is_already_on, job_text, listed_support, one_cable, rated, supported, tripod,
+  varied_job, with_fitted,
 }
 import ./trial { Placement, Reading }
 
-// Says what's recommended for each cable, as in "D100 at 3" or "D100 at 3 on tripod".
+// Says what's recommended for each cable, as in "D100 at 3" or "keep D100 at 3 on tripod".
 fn summary(source: Str) -> List<Text> {
   job = jobs.read(source)
   make(job).map(advice => {
     placement = advice.recommended?.placement else return "nothing"
     on_support = placement.support.map(support => " on {support.name}") else ""
-    "{job.dampers[placement.damper].name} at {placement.position_m}{on_support}"
+    keep = if advice.is_kept { "keep " } else { "" }
+    "{keep}{job.dampers[placement.damper].name} at {placement.position_m}{on_support}"
   })
 }
 
@@ -77,7 +79,7 @@ test "the stronger damper goes to the cable that would overload the other" {
 test "on the exact string, no recommended damper is 2% past its damping, stroke or a rating" (
   seed: u64,
 ) {
-  job = varied_job(seed)
+  job = varied_job(seed, has_fitted: each(false, true))
   for index, advice in make(job) {
     placement = advice.recommended?.placement else continue
     cable = job.cables[index]
@@ -156,53 +158,67 @@ fn needed_share(job: Job, cable: Cable, placement: Placement) -> F64? {
   if share <= 1.0 { share } else { none }
 }
 
-data Choice { damper: Size, share: F64 }
+data Choice { damper: Size, trips: Int, share: F64 }
 
-// Tries every way, and returns the fewest cables left out, and the least total share with that
-// many.
-fn best_by_search(choices: [List<Choice>], left: [Int]) -> (Int, F64) {
-  first = choices.first() else return (0, 0.0)
-  (left_out, total) = best_by_search(choices[1..], left)
-  var best = (left_out + 1, total)
+// Tries every way, and returns the fewest cables left out, the fewest dampers to fit with that
+// many, and the least total share with both.
+fn best_by_search(choices: [List<Choice>], left: [Int]) -> (Int, Int, F64) {
+  first = choices.first() else return (0, 0, 0.0)
+  (left_out, trips, total) = best_by_search(choices[1..], left)
+  var best = (left_out + 1, trips, total)
   for choice in first {
     if left[choice.damper] == 0 { continue }
     var remaining = copy left
     remaining[choice.damper] -= 1
     rest = best_by_search(choices[1..], remaining)
-    if rest.0 < best.0 or (rest.0 == best.0 and rest.1 + choice.share < best.1) {
-      best = (rest.0, rest.1 + choice.share)
-    }
+    with_choice = (rest.0, rest.1 + choice.trips, rest.2 + choice.share)
+    if with_choice < best { best = with_choice }
   }
 
   best
 }
 
-test "no other plan serves more cables, or as many with more to spare" (seed: u64) {
-  job = varied_job(seed)
-  advice = make(job)
-  var choices = List<List<Choice>>(), left_out = 0, total = 0.0
+fn expect_best_plan(job: Job, advice: [Advice]) {
+  var choices = List<List<Choice>>(), left_out = 0, trips = 0, total = 0.0
   for index, cable in job.cables {
     choices.push([])
     for damper in 0..job.dampers.size {
       for clamp, position_m in cable.clamp_positions_m {
-        support = listed_support(job, cable, clamp)
-        share = needed_share(job, cable, Placement { damper, position_m, support }) else continue
-        choices[index].push(Choice { damper, share })
+        placement = Placement { damper, position_m, support: listed_support(job, cable, clamp) }
+        share = needed_share(job, cable, placement) else continue
+        choices[index].push(Choice {
+          damper,
+          trips: Int(not is_already_on(job, cable, placement)),
+          share,
+        })
       }
     }
 
     if advice[index].recommended is some(chosen) {
       total += needed_share(job, cable, chosen.placement) else panic("it was recommended")
+      trips += Int(not advice[index].is_kept)
     } else {
       left_out += 1
     }
   }
 
   best = best_by_search(choices, job.dampers.map(damper => Int(damper.stock)))
-  expect left_out == best.0
+  expect left_out == best.0 and trips == best.1
 
   // The plan rounds each share to a millionth.
-  expect total.is_near(best.1, 1e-6 * F64(job.cables.size))
+  expect total.is_near(best.2, 1e-6 * F64(job.cables.size))
+}
+
+test "no other plan serves more cables, or as many with more to spare" (seed: u64) {
+  job = varied_job(seed)
+  expect_best_plan(job, make(job))
+}
+
+test "with dampers fitted, no other plan serves more cables, or as many and keeps more" (
+  seed: u64,
+) {
+  job = varied_job(seed, has_fitted: true)
+  expect_best_plan(job, make(job))
 }
 
 test "a small difference in what's needed decides who gets the last damper" {
@@ -219,4 +235,69 @@ test "the last damper goes to the cable that needs the smaller share of it" {
   expect summary(job_text([far, near], dampers)) == ["D100 at 3", "nothing"]
   expect summary(job_text([far, Cable { ..near, required_damping_percent: 0.1 }], dampers))
     == ["nothing", "D100 at 1"]
+}
+
+test "a fitted damper that passes is kept, though it would do better farther out" {
+  expect summary(with_fitted(changed(`percent": 1`, `percent": 0.1`), at_1_m)) == ["keep D100 at 1"]
+}
+
+test "a fitted damper that fails is moved, or taken down" {
+  source = with_fitted(one_cable, at_1_m)
+  expect summary(source) == ["D100 at 3"]
+  expect summary(source.replace(`percent": 1`, `percent": 9`)) == ["nothing"]
+}
+
+test "a fitted damper stays on its own support, even beside a twin or a stiffer one" {
+  supports = [tripod, Support { ..tripod, name: "twin" }]
+  source = supported(supports, [each("rigid", "twin", "tripod"), "tripod"])
+    .replace("[1, 3]", "[3, 3]")
+    .replace(`percent": 1`, `percent": 0.5`)
+  fitted = Fitted { ..at_1_m, clamp_position_m: 3.0, support: "tripod" }
+  expect summary(with_fitted(source, fitted)) == ["keep D100 at 3 on tripod"]
+}
+
+// At 3 m the good damper gives about 1.28%, and the weak one about 0.46%.
+fn good_and_weak(good_stock: Size, weak_stock: Size) -> List<Damper> {
+  [
+    Damper { name: "good", coefficient_kn_s_per_m: 80.0, stroke_mm: 50.0, stock: good_stock },
+    Damper { name: "weak", coefficient_kn_s_per_m: 20.0, stroke_mm: 50.0, stock: weak_stock },
+  ]
+}
+
+fn fitted_cable(name: Str, required_damping_percent: F64, damper: Str) -> Cable {
+  Cable {
+    ..sample_cable(name, required_damping_percent),
+    fitted: Fitted { damper, clamp_position_m: 3.0 },
+  }
+}
+
+test "a fitted damper is kept, though another kind or another cable would have more to spare" {
+  expect summary(job_text([fitted_cable("a", 0.4, "weak")], good_and_weak(1, 1)))
+    == ["keep weak at 3"]
+
+  cables = [sample_cable("easy", 0.01), fitted_cable("hard", 1.2, "good")]
+  expect summary(job_text(cables, good_and_weak(1, 0))) == ["nothing", "keep good at 3"]
+}
+
+test "a fitted damper that fails can go to another cable" {
+  cables = [fitted_cable("hard", 1.0, "weak"), sample_cable("easy", 0.3)]
+  expect summary(job_text(cables, good_and_weak(1, 1))) == ["good at 3", "weak at 3"]
+}
+
+test "a fitted damper that passes is given up only if that serves another cable" {
+  cables = [fitted_cable("easy", 0.3, "good"), sample_cable("hard", 1.0)]
+  expect summary(job_text(cables, good_and_weak(1, 1))) == ["weak at 3", "good at 3"]
+  expect summary(job_text(cables, good_and_weak(2, 1))) == ["keep good at 3", "good at 3"]
+  expect summary(job_text(cables, good_and_weak(1, 0))) == ["keep good at 3", "nothing"]
+}
+
+test "no more fitted dampers are given up than are needed, and the easiest cable's goes first" {
+  cables = [
+    fitted_cable("middling", 0.4, "good"),
+    fitted_cable("easy", 0.3, "good"),
+    sample_cable("hard", 1.0),
+  ]
+
+  expect summary(job_text(cables, good_and_weak(2, 2)))
+    == ["keep good at 3", "weak at 3", "good at 3"]
 }

@@ -2,6 +2,7 @@
 import json
 import random
 import ./job { Cable, Damper, Fitted, Job, Quantity, Support }
+import ./trial { Placement }
 
 // Waves run at 200 m/s in the first stage and 250 m/s in the second, so the slowest mode is at 1 Hz
 // and then 1.25 Hz.
@@ -43,8 +44,9 @@ pub fn job_text(cables: List<Cable>, dampers: List<Damper>) -> Text {
 
 // Returns a small, realistic job in which no two numbers are alike, so that using one in place of
 // another shows. The limits are such that some trials pass and some fail. About half of
-// these jobs have supports, and about half have force ratings.
-pub fn varied_job(seed: u64) -> Job {
+// these jobs have supports, and about half have force ratings. With `has_fitted`, it's the same job
+// with some of its stock already on the cables.
+pub fn varied_job(seed: u64, has_fitted: Bool = false) -> Job {
   var rng = random.new(seed)
   modes = 1 + rng.below(3)
   stages = List.filled_by(1 + rng.below(3), stage => "stage{stage}")
@@ -92,6 +94,8 @@ pub fn varied_job(seed: u64) -> Job {
     for edit support in supports { support.max_force_kn = some_rating(edit rng) }
   }
 
+  if has_fitted { fit_some(edit cables, dampers, edit rng) }
+
   job.read(
     "\{\"stages\": {json.encode(stages)}, \"modes\": {modes}, \"segments\": {20 * modes}, "
       + "\"supports\": {json.encode(supports)}, "
@@ -105,6 +109,33 @@ fn add_supports(edit cable: Cable, supports: [Support], edit rng: random.Rng) {
   cable.clamp_supports = cable.clamp_positions_m.map(_ => {
     supports.get(rng.below(supports.size + 1))?.name else "rigid"
   })
+}
+
+// Puts dampers from the stock on some of the cables, whether or not they suit them.
+fn fit_some(edit cables: [Cable], dampers: [Damper], edit rng: random.Rng) {
+  var left = dampers.map(damper => Int(damper.stock))
+  for edit cable in cables {
+    kind = rng.below(dampers.size)
+    clamp = rng.below(cable.clamp_positions_m.size)
+    if left[kind] == 0 or rng.below(4) == 0 { continue }
+    left[kind] -= 1
+    cable.fitted = Fitted {
+      damper: dampers[kind].name,
+      clamp_position_m: cable.clamp_positions_m[clamp],
+      support: cable.clamp_supports.map(names => names[clamp]),
+    }
+  }
+}
+
+// Says whether that's what the cable has already, without the help of the code under test.
+pub fn is_already_on(job: Job, cable: Cable, placement: Placement) -> Bool {
+  fitted = cable.fitted else return false
+  (fitted.damper, fitted.clamp_position_m, fitted.support else "rigid")
+    == (
+      job.dampers[placement.damper].name,
+      placement.position_m,
+      placement.support?.name else "rigid",
+    )
 }
 
 // Returns the support that a cable's clamp is listed with, without the help of the code under test.

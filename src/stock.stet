@@ -4,7 +4,7 @@
 part stock_proof
 
 // For each kind of damper, how little a cable likes it, or none if it doesn't suit the cable.
-pub type Offers = List<u32?>
+pub type Offers = List<Int?>
 
 // Each cable has nothing or a kind that it was offered, and no kind's stock is overdrawn.
 pub spec fn is_allowed(shares: [Size?], offers: [Offers], stock: [Size]) -> Bool {

@@ -43,7 +43,7 @@ test "no other sharing serves more cables, or as many for less" (
   few: [Few; 3],
 ) {
   stock: [Size; 3] = [few[0], few[1], few[2]]
-  offers = costs.map(row => row.map(cost => cost.map(known => u32(known))))
+  offers = costs.map(row => row.map(cost => cost.map(known => Int(known))))
   expect outcome(offers, stock) == best_by_search(costs, stock)
 }
 
@@ -71,7 +71,7 @@ fn best_by_flow(offers: [Offers], stock: [Size]) -> (Int, Int) {
     edges.push((source, cable))
     costs.push(0)
     for kind, offer in row {
-      costs.push(offer else continue)
+      costs.push(u32(offer else continue))
       edges.push((cable, offers.size + kind))
     }
   }
@@ -92,9 +92,9 @@ test "a large job is shared as well as by a flow, even with many ties" (seed: u6
   var rng = random.new(seed), offers = List<Offers>()
   stock = List.filled_by(1 + rng.below(10), _ => Size(rng.below(6)))
   for _ in 0..rng.below(40) {
-    var row = List<u32?>()
+    var row = List<Int?>()
     for _ in stock {
-      cost = u32(rng.below(if has_ties { 2 } else { 1_000_001 }))
+      cost = rng.below(if has_ties { 2 } else { 1_000_001 })
       row.push(if rng.below(3) == 0 { cost } else { none })
     }
 
@@ -106,7 +106,7 @@ test "a large job is shared as well as by a flow, even with many ties" (seed: u6
 
 test "every cable moves along, if that makes room for one more" {
   // Each of 20 cables prefers the kind with its own number. Only kind 0 suits the one after them.
-  no_offer: u32? = none
+  no_offer: Int? = none
   var offers = List.filled(21, List.filled(21, no_offer))
   for cable in 0..20 {
     offers[cable][cable] = 0

@@ -29,6 +29,14 @@ pub spec fn Placement.is_listed(self, job: Job, cable: Cable) -> Bool {
   any clamp in 0..cable.clamp_positions_m.size { @is_at(job, cable, clamp) }
 }
 
+// It's the damper that's on the cable already, at the same position and on the same support.
+pub fn Placement.is_fitted(self, job: Job, cable: Cable) -> Bool {
+  fitted = cable.fitted else return false
+  job.dampers[@damper].name == fitted.damper
+    and @position_m == fitted.clamp_position_m
+    and @support_name() == fitted.support_name()
+}
+
 // `readings[stage][0]` is for mode 1.
 pub data Trial { placement: Placement, readings: List<List<Reading>> }
 
