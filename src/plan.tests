@@ -1,3 +1,4 @@
+import random
 import ./exact
 import ./job as jobs { Damper, Fitted, Support }
 import ./samples {
@@ -256,7 +257,7 @@ test "a fitted damper stays on its own support, even beside a twin or a stiffer 
   expect summary(with_fitted(source, fitted)) == ["keep D100 at 3 on tripod"]
 }
 
-// At 3 m the good damper gives about 1.28%, and the weak one about 0.46%.
+// At 3 m the good damper gives about 1.36%, and the weak one about 0.44%.
 fn good_and_weak(good_stock: Size, weak_stock: Size) -> List<Damper> {
   [
     Damper { name: "good", coefficient_kn_s_per_m: 80.0, stroke_mm: 50.0, stock: good_stock },
@@ -300,4 +301,78 @@ test "no more fitted dampers are given up than are needed, and the easiest cable
 
   expect summary(job_text(cables, good_and_weak(2, 2)))
     == ["keep good at 3", "weak at 3", "good at 3"]
+}
+
+// Returns a job whose five cables compete for a few dampers, with many ties. The stiffer a damper
+// is, the more it damps and the less stroke it has, so no kind suits every cable.
+fn crowded_job(edit rng: random.Rng) -> Job {
+  var dampers = List.filled_by(3, kind => Damper {
+    name: "D{kind}",
+    coefficient_kn_s_per_m: [20.0, 35.0, 80.0][kind],
+    stroke_mm: [99.0, 50.0, 20.0][kind],
+    stock: rng.below(2),
+  })
+
+  var cables = List<Cable>()
+  for index in 0..5 {
+    var cable = sample_cable("C{index}", [0.3, 0.6, 1.0][rng.below(3)])
+    cable.clamp_positions_m = [3.0, 2.8]
+    cable.amplitude_mm = [50.0, 50.0, 100.0, 200.0][rng.below(4)]
+    if edit dampers.get(rng.below(5)) is some(damper) {
+      cable.fitted = Fitted { damper: damper.name, clamp_position_m: 2.8 }
+      damper.stock += 1
+    }
+
+    cables.push(cable)
+  }
+
+  jobs.read(job_text(cables, dampers))
+}
+
+// Plans without regard to rule 7 in NOTES.md: keeps all that passes, and shares the rest out as a
+// job of its own, with nothing fitted.
+fn keep_then_share(job: Job) -> List<Placement?> {
+  var dampers = job.dampers, others = List<Cable>(), kept = List<Placement?>()
+  for cable in job.cables {
+    placement = run_all(job, cable)
+      .map(trial => trial.placement)
+      .first_where(
+        own => is_already_on(job, cable, own) and needed_share(job, cable, own) is not none
+      )
+    kept.push(placement)
+    if placement is some(own) {
+      dampers[own.damper].stock -= 1
+    } else {
+      others.push(Cable { ..cable, fitted: none })
+    }
+  }
+
+  if others.is_empty() { return kept }
+  var rest = make(jobs.read(job_text(others, dampers)))
+  kept.map(placement => placement else rest.remove(0).recommended?.placement)
+}
+
+test "all that passes is kept and the rest is shared as usual, unless that serves fewer cables" {
+  set_time_limit(120s)
+  var rng = random.new(1), clashes = 0
+  for _ in 0..100 {
+    job = crowded_job(edit rng)
+    advice = make(job)
+    expect_best_plan(job, advice)
+
+    planned = advice.map(each => each.recommended?.placement)
+    all_kept = keep_then_share(job)
+    if planned == all_kept { continue }
+    clashes += 1
+    expect planned.count(each => each is none) < all_kept.count(each => each is none)
+
+    // A cable whose own damper passes is never left bare for another's sake.
+    for index, cable in job.cables {
+      if all_kept[index] is some(own) and is_already_on(job, cable, own) {
+        expect planned[index] is not none
+      }
+    }
+  }
+
+  expect 5 <= clashes <= 30  // Both outcomes were met.
 }
