@@ -10,7 +10,9 @@ pub fn write(job: Job, advice: [Advice], lists_every_trial: Bool) -> Text {
 
   var sections: List<Text> = [overview(job, advice), stock_table(job, advice)]
   for index, cable in job.cables {
-    sections.push(cable_section(job, cable, advice[index]))
+    sections.push(
+      why_not_kept(job, cable, advice[index]) + cable_section(job, cable, advice[index])
+    )
     if lists_every_trial {
       sections.push(trials_section(job, cable, advice[index].trials))
     }
@@ -37,6 +39,7 @@ fn overview(job: Job, advice: [Advice]) -> Text {
         required,
         rounded_up(chosen.longest_stroke_mm(), 1),
         rounded_up(chosen.greatest_force_kn(), 2),
+        if advice[index].is_kept { "kept" } else { "" },
       ]
     })
   }
@@ -72,9 +75,25 @@ fn stock_table(job: Job, advice: [Advice]) -> Text {
   unicode.format_table(rows, [:left, :right, :right])
 }
 
+// Returns a line about the damper that has to come down or be moved, if the cable has one.
+fn why_not_kept(job: Job, cable: Cable, advice: Advice) -> Text {
+  if cable.fitted is none or advice.is_kept { return "" }
+
+  fitted = advice.trials.first_where(trial => trial.placement.is_fitted(job, cable))
+    else panic("what's fitted is listed, so it was tried")
+  reason = if fitted.passes(job, cable) {
+    "passes, but another cable needs it"
+  } else {
+    "won't do: {trial_faults(job, cable, fitted)}"
+  }
+
+  "{cable.name}: the fitted {describe(job, fitted)} {reason}.\n"
+}
+
 fn cable_section(job: Job, cable: Cable, advice: Advice) -> Text {
   if advice.recommended is some(chosen) {
-    return "{cable.name}: fit {describe(job, chosen)} from the anchor.\n"
+    verb = if advice.is_kept { "keep" } else { "fit" }
+    return "{cable.name}: {verb} {describe(job, chosen)} from the anchor.\n"
       + readings_table(job, cable, chosen)
   }
 
@@ -149,12 +168,16 @@ fn trials_section(job: Job, cable: Cable, trials: [Trial]) -> Text {
       rounded_down(trial.least_damping_percent(), 3),
       rounded_up(trial.longest_stroke_mm(), 1),
       rounded_up(trial.greatest_force_kn(), 2),
-      faults(job, cable, trial.placement, trial.readings.flat_map(stage => stage)),
+      trial_faults(job, cable, trial),
     ])
   }
 
   "All that was tried on {cable.name}:\n"
     + support_table(job, rows, [:left, :right, :left, :right, :right, :right])
+}
+
+fn trial_faults(job: Job, cable: Cable, trial: Trial) -> Text {
+  faults(job, cable, trial.placement, trial.readings.flat_map(stage => stage))
 }
 
 // Names each limit that any of the readings misses.

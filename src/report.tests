@@ -1,5 +1,8 @@
-import ./job as jobs { Damper }
-import ./samples { changed, one_cable, rated, supported, tripod, varied_job }
+import ./job as jobs { Damper, Fitted }
+import ./samples {
+  at_1_m, changed, is_already_on, job_text, one_cable, rated, supported, tripod, varied_job,
+  with_fitted,
+}
 
 // Returns each section's lines, with single spaces between the columns.
 fn sections(report: Str) -> List<List<Text>> {
@@ -65,6 +68,27 @@ test "one more damper is only offered where it's within the ratings" {
   expect full_report(source.replace(`percent": 1`, `percent": 0.05`))
     .contains("One more would do: D100 on tripod at 1 m.\n")
   expect full_report(source.replace(`percent": 1`, `percent": 0.5`)).contains("NO DAMPER passes.")
+}
+
+test "a fitted damper that won't do has every fault named, just before the cable's sentence" {
+  source = rated(1.0, 1.0).replace(`"stroke_mm": 50`, `"stroke_mm": 1`)
+  expect full_report(with_fitted(source, Fitted { ..at_1_m, support: "tripod" })).contains(
+    "\n\nC1: the fitted D100 on tripod at 1 m won't do: too little damping, over stroke, "
+      + "over damper force, over support force.\nC1: NO DAMPER passes."
+  )
+}
+
+test "a fitted damper that passes but is moved isn't called kept, and the report says why" {
+  sample = jobs.read(one_cable)
+  weak = Damper { ..sample.dampers[0], name: "weak", coefficient_kn_s_per_m: 20.0 }
+  easy = Cable { ..sample.cables[0], name: "easy", required_damping_percent: 0.1, fitted: at_1_m }
+  report = full_report(job_text([easy, sample.cables[0]], [sample.dampers[0], weak]))
+  expect report.starts_with("Dampers for 2 of 2 cables,")
+  expect not report.contains("kept") and not report.contains("keep")
+  expect report.contains(
+    "\n\neasy: the fitted D100 at 1 m passes, but another cable needs it.\n"
+      + "easy: fit weak at 3 m from the anchor.\n"
+  )
 }
 
 test "a figure is rounded to its safe side, and by less than its last digit" (millionths: u32) {
@@ -150,6 +174,7 @@ fn model_overview(job: Job, advice: [Advice]) -> List<Text> {
           + support_cell(job, chosen.placement.support?.name else "rigid")
           + "{rounded_down(worst.damping_percent, 3)} {cable.required_damping_percent} "
           + "{rounded_up(worst.stroke_mm, 1)} {rounded_up(worst.force_kn, 2)}"
+          + if is_already_on(job, cable, chosen.placement) { " kept" } else { "" }
       )
     } else {
       rows.push(
@@ -201,9 +226,23 @@ fn miss_factor(job: Job, cable: Cable, trial: Trial) -> F64 {
   )
 }
 
+fn model_fitted(job: Job, cable: Cable, advice: Advice) -> List<Text> {
+  if advice.recommended is some(chosen) and is_already_on(job, cable, chosen.placement) {
+    return []
+  }
+
+  fitted =
+    advice.trials.first_where(trial => is_already_on(job, cable, trial.placement)) else return []
+  start = "{cable.name}: the fitted {label(job, fitted)}"
+  found = marks(job, cable, fitted, worst_of(fitted))
+  if found.is_empty() { return ["{start} passes, but another cable needs it."] }
+  ["{start} won't do:{found}."]
+}
+
 fn model_cable(job: Job, cable: Cable, advice: Advice) -> List<Text> {
   if advice.recommended is some(chosen) {
-    heading = "{cable.name}: fit {label(job, chosen)} from the anchor."
+    verb = if is_already_on(job, cable, chosen.placement) { "keep" } else { "fit" }
+    heading = "{cable.name}: {verb} {label(job, chosen)} from the anchor."
     return model_readings(heading, job, cable, chosen)
   }
 
@@ -234,7 +273,7 @@ fn model_trial(job: Job, cable: Cable, trial: Trial) -> Text {
 }
 
 test "the report of any job says just what's in its plan" (seed: u64) {
-  job = varied_job(seed)
+  job = varied_job(seed, has_fitted: each(false, true))
   advice = plan.make(job)
   printed = sections(write(job, advice, true))
   expect printed.size == 2 + 2 * job.cables.size
@@ -244,7 +283,8 @@ test "the report of any job says just what's in its plan" (seed: u64) {
   })
 
   for index, cable in job.cables {
-    expect printed[2 + 2 * index] == model_cable(job, cable, advice[index])
+    expect printed[2 + 2 * index]
+      == model_fitted(job, cable, advice[index]) + model_cable(job, cable, advice[index])
     tried = printed[3 + 2 * index]
     expect tried[0] == "All that was tried on {cable.name}:"
     expect tried[1] == "damper clamp m {support_cell(job, "support")}damping % stroke mm force kN"
