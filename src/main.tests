@@ -153,6 +153,38 @@ test "a job with a mistake in its supports is refused, with no report" with scen
   })
 }
 
+test "the owner's jobs with dampers fitted get the owner's reports" with scenarios {
+  (name, command, exit_code) = each(
+    ("kept", "-", 0),
+    ("kept_on_tripod", "-", 0),
+    ("kept_last_one", "-", 1),
+    ("fitted_passed_on", "- --all", 0),
+    ("fitted_too_weak", "-", 1),
+  )
+
+  with_tool(() => {
+    expect run_command(command, input: case_file("{name}.json"))
+      == CommandResult { exit_code, stdout: case_file("{name}.out") }
+  })
+}
+
+test "a job with a mistake in what's fitted is refused, with no report" with scenarios {
+  (name, reason) = each(
+    ("fitted_misspelled", `cable S6: no damper is named "vd-40"`),
+    (
+      "fitted_unlisted",
+      `cable S8: the fitted VD-40 is at 4.1 m on "rigid", `
+        + "which isn't a listed pair of position and support",
+    ),
+    ("fitted_over_stock", "damper VD-90: it's fitted on 2 cables, but its stock is 1"),
+  )
+
+  with_tool(() => {
+    expect run_command("-", input: case_file("{name}.json"))
+      == CommandResult { exit_code: 2, stderr: "dampers: {reason}\n" }
+  })
+}
+
 test "a reader that goes away ends the tool with 141" with scenarios {
   with_tool(() => {
     process = start_command("job.json")

@@ -1,0 +1,34 @@
+{
+  "stages": ["in service", "S7 removed"],
+  "modes": 1,
+  "segments": 400,
+  "dampers": [
+    {"name": "VD-40", "coefficient_kn_s_per_m": 40, "stroke_mm": 60, "stock": 1}
+  ],
+  "supports": [
+    {"name": "tripod", "stiffness_kn_per_m": 2000, "max_force_kn": 12},
+    {"name": "frame", "stiffness_kn_per_m": 9000}
+  ],
+  "cables": [
+    {
+      "name": "S6",
+      "length_m": 112,
+      "mass_kg_per_m": 62,
+      "tensions_kn": [3400, 4300],
+      "clamp_positions_m": [2.8, 3.6],
+      "amplitude_mm": 100,
+      "required_damping_percent": 0.4
+    },
+    {
+      "name": "S8",
+      "length_m": 141,
+      "mass_kg_per_m": 78,
+      "tensions_kn": [4500, 5600],
+      "clamp_positions_m": [3.3, 4.1],
+      "amplitude_mm": 100,
+      "required_damping_percent": 0.45,
+      "clamp_supports": ["rigid", "tripod"],
+      "fitted": {"damper": "VD-40", "clamp_position_m": 4.1}
+    }
+  ]
+}

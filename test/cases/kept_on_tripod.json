@@ -1,0 +1,35 @@
+{
+  "stages": ["in service", "S7 removed"],
+  "modes": 1,
+  "segments": 400,
+  "dampers": [
+    {"name": "VD-40", "coefficient_kn_s_per_m": 40, "stroke_mm": 60, "stock": 1},
+    {"name": "VD-90", "coefficient_kn_s_per_m": 90, "stroke_mm": 40, "stock": 1}
+  ],
+  "supports": [
+    {"name": "tripod", "stiffness_kn_per_m": 2000, "max_force_kn": 12},
+    {"name": "frame", "stiffness_kn_per_m": 9000}
+  ],
+  "cables": [
+    {
+      "name": "S6",
+      "length_m": 111,
+      "mass_kg_per_m": 62,
+      "tensions_kn": [3410, 4190],
+      "clamp_positions_m": [3.6, 3.6],
+      "amplitude_mm": 84,
+      "required_damping_percent": 0.4,
+      "clamp_supports": ["frame", "tripod"],
+      "fitted": {"damper": "VD-90", "clamp_position_m": 3.6, "support": "tripod"}
+    },
+    {
+      "name": "S8",
+      "length_m": 141,
+      "mass_kg_per_m": 78,
+      "tensions_kn": [4530, 5750],
+      "clamp_positions_m": [3.3, 4.1],
+      "amplitude_mm": 103,
+      "required_damping_percent": 0.45
+    }
+  ]
+}
