@@ -27,3 +27,17 @@ grep -q '^Dampers for 16 of 20 cables' out
 for kind in 1 2 3 4; do
   [ "$(grep -c ": fit D$kind at " out)" = 4 ]
 done
+
+# Runs it again with that plan fitted, and tensions that were measured a few percent off.
+sed -n 's/^\(S[0-9]*\): fit \(D[0-9]\) at \([0-9.]*\) m.*/\1 \2 \3/p' out > fitted
+while read -r cable damper position; do
+  echo "s/\"$cable\",/& \"fitted\": {\"damper\": \"$damper\", \"clamp_position_m\": $position},/"
+done < fitted > fit.sed
+sed -f fit.sed -e 's/3900/4000/g' -e 's/2900/2800/g' job.json > measured.json
+
+code=0
+"$PROGRAM" measured.json > out || code=$?
+[ "$code" = 1 ]
+grep -q '^Dampers for 16 of 20 cables' out
+sed -n 's/^\(S[0-9]*\): keep \(D[0-9]\) at \([0-9.]*\) m.*/\1 \2 \3/p' out | cmp - fitted
+[ "$(grep -c '  kept$' out)" = 16 ]
