@@ -21,6 +21,15 @@ also lists all that was tried, and `-` reads the job from standard input. The ex
 every cable has a damper, 1 if one hasn't, 2 if the job is refused and 3 if the output was lost.
 It's 141 if the output's reader has gone, as after `| head`, and 102 if memory was refused.
 
+## Running it again
+Once dampers are up, say so with each cable's `fitted`, as [this job](test/cases/kept.json) does.
+One that still passes is marked `kept`, even if another damper or position would damp more. One
+that doesn't has its faults named, and is shared out with the rest.
+
+There's one exception. If keeping them all would leave more cables without a damper, as few as will
+do are moved, and their cables get another kind. The report says of each that it `passes, but
+another cable needs it`.
+
 ## The job
 A job is a JSON file, such as [examples/bridge.json](examples/bridge.json). For one with supports
 and ratings, see [this job](test/cases/short_stock.json) and [its
@@ -30,14 +39,15 @@ report](test/cases/short_stock.out).
 |-|-|
 | `stages` | The names of the work stages. |
 | `modes` | Modes 1 to this one are tested. |
-| `dampers` | Each has a `name`, a viscous `coefficient_kn_s_per_m`, a `stroke_mm` **from end to end**, a `stock`, and optionally a `max_force_kn`. |
+| `dampers` | Each has a `name`, a viscous `coefficient_kn_s_per_m`, a `stroke_mm` **from end to end**, a `stock` of all that you own, fitted or not, and optionally a `max_force_kn`. |
 | `supports` | Optional. The struts or tripods that a damper may stand on. Each has a `name`, a `stiffness_kn_per_m`, and optionally a `max_force_kn`. They have no stock. |
-| `cables` | Each has a `name`, a `length_m`, a `mass_kg_per_m` and the next five. Leave out the cable that's being replaced. |
+| `cables` | Each has a `name`, a `length_m`, a `mass_kg_per_m` and the next six. Leave out the cable that's being replaced. |
 | `tensions_kn` | One for each stage. |
 | `clamp_positions_m` | Distances from the anchor that can be reached. None may be over 0.4 × length / (`modes` + 1), since farther out the modes can't be measured apart. |
 | `clamp_supports` | Optional. The name of a support for each position, in order. List a position again to try it with another support. `rigid` is always available, and has no give and no force limit. Without this field, the cable is on `rigid` everywhere. |
 | `amplitude_mm` | How far the wind swings the cable to either side, at its widest point. Stroke and force are in proportion to it. |
 | `required_damping_percent` | The least damping ratio. 0.5% is a logarithmic decrement of about 0.031. |
+| `fitted` | Optional. What's on the cable already: a `damper` by its exact name, a `clamp_position_m`, and a `support`, which is `rigid` if it's left out. The position and support have to be one of the cable's listed pairs, and no more of a kind can be fitted than its `stock`. |
 | `segments` | Optional. The links in the chain of masses: at least 20 for each mode, and by default at least 100. Ten times as many take 100 times as long. |
 | `time_step_s` | Optional. It's refused if a wave would cross more than one segment in it, at the highest tension. By default each simulation takes 90% of its own limit. A step that's 1,000 times shorter takes 1,000 times as long. |
 
@@ -60,7 +70,11 @@ Proved, for every job that gets a plan:
   other than `rigid` is never simulated as rigid.
 - In the simulation, its force is within its own rating and its support's, for every tested mode at
   every stage. Its stroke and force are scaled to that cable's own amplitude.
-- No more dampers are assigned than are in stock.
+- No more dampers are assigned than are in stock. A kept damper counts as recommended, here and
+  above.
+- A recommended damper is marked as kept if, and only if, it's the one that you entered for that
+  cable, at that position and on that support. If what's fitted passes, and the cable gets that kind
+  of damper, it stays where it is. That the cable does get that kind is only tested.
 - Every damper is tried at every listed pair of position and support. No other choice among those
   that pass, ratings included, would serve more cables from your stock.
 - No accepted job has a time step in which a wave crosses more than one segment (to one part in
@@ -70,6 +84,8 @@ Proved, for every job that gets a plan:
   share a name. Each cable has a clamp position, none is past the limit, and there are enough
   segments. Each position is on `rigid` or on one of the job's supports, and none of those is named
   `rigid`.
+- In an accepted job, what's fitted is one of the job's dampers, at one of that cable's listed
+  pairs, and no more of a kind are fitted than its stock.
 - The job that's planned has the stages, modes, cables, dampers, supports, segments and time step
   that you entered.
 
@@ -87,11 +103,13 @@ Only tested:
 - The conversion to and from real units, including a support's stiffness. Generated jobs' readings
   and recommendations are compared with the exact solution, and one job's readings with the usual
   design formulas.
-- That each damper is at its best position and support, that the first listed wins a tie, and that
-  the plan is the one with the most to spare. Small plans are compared with a search of every
-  choice, and larger sharings with a library's.
-- The printed report, including the support that it names and the nearest miss. It's compared with
-  a plain model of it.
+- That every fitted damper that passes is kept unless that would serve fewer cables, that the fewest
+  are moved then, and that their cables get another.
+- That any other damper is at its best position and support, that the first listed wins a tie, and
+  that the plan is then the one with the most to spare. Small plans are compared with a search of
+  every choice, and larger sharings with a library's.
+- The printed report, including the support that it names, the nearest miss and what it says of a
+  fitted damper. It's compared with a plain model of it.
 - The exit code.
 - Decoding the JSON, which names count as the same, and the limits on clamps and segments.
 - That a sound job is accepted, and the time step or clamp position that a refusal suggests.
