@@ -74,7 +74,7 @@ Proved, for every job that gets a plan:
   above.
 - A recommended damper is marked as kept if, and only if, it's the one that you entered for that
   cable, at that position and on that support. If what's fitted passes, and the cable gets that kind
-  of damper, it stays where it is. That the cable does get that kind is only tested.
+  of damper, it stays where it is. Whether it gets that kind is only tested.
 - Every damper is tried at every listed pair of position and support. No other choice among those
   that pass, ratings included, would serve more cables from your stock.
 - No accepted job has a time step in which a wave crosses more than one segment (to one part in

@@ -324,9 +324,8 @@ fn check_fitted_stock(cables: [Cable], dampers: [Damper]) {
     count = cables.count(cable => cable.fitted?.damper == damper.name)
     if count > damper.stock {
       fitted_on = count.with_noun("cable", "cables")
-      fail Refusal {
-        message: "damper {damper.name}: it's fitted on {fitted_on}, but its stock is {damper.stock}",
-      }
+      reason = "it's fitted on {fitted_on}, but its stock is {damper.stock}"
+      fail Refusal { message: "damper {damper.name}: {reason}" }
     }
   }
 }
