@@ -64,34 +64,34 @@ the damping that you require. No margin is added for the simulation's own error 
 for that, in damping, stroke and force.
 
 ## What's proved, and what isn't
-Proved, for every job that gets a plan:
-- In the simulation, a recommended damper gives the required damping within its stroke, for every
-  tested mode at every stage. Its position and support are a pair that you listed, and a support
-  other than `rigid` is never simulated as rigid.
-- In the simulation, its force is within its own rating and its support's, for every tested mode at
-  every stage. Its stroke and force are scaled to that cable's own amplitude.
-- No more dampers are assigned than are in stock. A kept damper counts as recommended, here and
-  above.
-- A recommended damper is marked as kept if, and only if, it's the one that you entered for that
-  cable, at that position and on that support. If what's fitted passes, and the cable gets that kind
-  of damper, it stays where it is. Whether it gets that kind is only tested.
-- Every damper is tried at every listed pair of position and support. No other choice among those
-  that pass, ratings included, would serve more cables from your stock.
-- No accepted job has a time step in which a wave crosses more than one segment (to one part in
-  10^12), on any cable at any stage. The check of the time step refuses no step that's within that
-  one segment, even one right at the limit.
-- An accepted job has a stage and a cable, and no two of its stages, cables, dampers or supports
-  share a name. Each cable has a clamp position, none is past the limit, and there are enough
-  segments. Each position is on `rigid` or on one of the job's supports, and none of those is named
-  `rigid`.
-- In an accepted job, what's fitted is one of the job's dampers, at one of that cable's listed
-  pairs, and no more of a kind are fitted than its stock.
-- The job that's planned has the stages, modes, cables, dampers, supports, segments and time step
-  that you entered.
+The proofs take the simulation's readings as given. They begin once the JSON has been decoded, and
+end with the plan, before it's printed. They don't say that a run finishes, or that it can't stop
+with an internal error.
 
-The proofs begin once the JSON has been decoded, take the simulation's readings as given, and end
-with the plan before it's printed. They don't say that a run finishes, or that it can't stop with an
-internal error.
+Proved of every plan, where a kept damper counts as recommended:
+- In the simulation, a recommended damper gives the required damping, and stays within its stroke,
+  its force rating and its support's. That holds for every tested mode at every stage, with stroke
+  and force scaled to that cable's own amplitude.
+- Its position and support are a pair that you listed.
+- No more dampers are assigned than are in stock.
+- Every damper is tried at every listed pair. No other choice among those that pass would serve more
+  cables from your stock.
+- A recommended damper is marked as kept if, and only if, it's the one that you entered for that
+  cable, at that position and on that support.
+- A fitted damper that passes is never moved to another position or support on its own cable. When
+  it may be taken off that cable is only tested.
+
+Proved of every job that's accepted:
+- It has the stages, modes, cables, dampers, supports, segments and time step that you entered.
+- If you give a time step, no wave crosses more than one segment in it (to one part in 10^12), on
+  any cable at any stage. A step that's within that limit, or right at it, is never called too long.
+- It has a stage and a cable. No two of its stages, cables, dampers or supports share a name, and
+  none of your supports is named `rigid`.
+- Each cable has a clamp position, and each position is on `rigid` or on one of your supports.
+- No clamp is too far out, and there are enough segments. That those two limits are the ones given
+  above is only tested.
+- What's fitted is one of your dampers, at one of that cable's listed pairs. No more of a kind are
+  fitted than its stock.
 
 Only tested:
 - The simulation itself. Damping, frequency, stroke and force agree with the exact solution for a
@@ -100,16 +100,17 @@ Only tested:
   accepted, but the tests don't reach them. (Runs by hand of modes 200, 800 and 1,000 were within 3%
   too, and so were 200 and 500 on supports.) The chain loses just the energy that the damper
   absorbs.
-- The conversion to and from real units, including a support's stiffness. Generated jobs' readings
-  and recommendations are compared with the exact solution, and one job's readings with the usual
-  design formulas.
-- That every fitted damper that passes is kept unless that would serve fewer cables, that the fewest
-  are moved then, and that their cables get another.
-- That any other damper is at its best position and support, that the first listed wins a tie, and
-  that the plan is then the one with the most to spare. Small plans are compared with a search of
-  every choice, and larger sharings with a library's.
+- That each simulation uses the right cable, damper, position, support and time step, and the
+  conversion to and from real units. (Stroke and force are proved never to treat one of your
+  supports as rigid, but damping isn't.) Generated jobs' readings and recommendations are compared
+  with the exact solution, and one job's readings with the usual design formulas.
+- That a fitted damper that passes is taken off only if more cables are served that way. Then as few
+  as possible are taken off, and their cables get another kind.
+- That a damper that isn't kept goes where it damps most, or on the first listed pair in a tie, and
+  that the stock is shared to leave the most damping to spare. Small plans are compared with a
+  search of every choice, and larger ones with a library's answer.
 - The printed report, including the support that it names, the nearest miss and what it says of a
   fitted damper. It's compared with a plain model of it.
 - The exit code.
-- Decoding the JSON, which names count as the same, and the limits on clamps and segments.
-- That a sound job is accepted, and the time step or clamp position that a refusal suggests.
+- Decoding the JSON, and which names count as the same.
+- That a sound job is accepted, and that the time step or clamp position a refusal suggests works.
