@@ -185,6 +185,20 @@ test "a job with a mistake in what's fitted is refused, with no report" with sce
   })
 }
 
+fn expect_refusal(name: Str, reason: Str) {
+  with_tool(() => {
+    expect run_command("-", input: case_file("{name}.json"))
+      == CommandResult { exit_code: 2, stderr: "dampers: {reason}\n" }
+  })
+}
+
+test "a job that lists a tripod but puts no clamp on it is refused" with scenarios {
+  expect_refusal(
+    "forgotten_tripod",
+    "supports are listed, but no cable has clamp_supports to say where they stand",
+  )
+}
+
 test "a reader that goes away ends the tool with 141" with scenarios {
   with_tool(() => {
     process = start_command("job.json")
