@@ -96,6 +96,9 @@ pub type Job {
   // Every clamp has a support.
   claim every cable in @cables { cable.has_known_supports(@supports) }
 
+  // No job that lists a support is all on `rigid` just because it didn't say otherwise.
+  claim @supports.is_empty() or any cable in @cables { cable.clamp_supports is not none }
+
   // What's fitted is one of the job's dampers at a listed pair, and is counted in the stock.
   claim every cable in @cables { cable.has_known_fitted(@dampers) }
   claim owns_all_fitted(@cables, @dampers)

@@ -216,6 +216,24 @@ test "a later cable's supports are checked too, even if the job lists none" {
     == `cable C2: no support is named "jack"`
 }
 
+test "a job that lists supports is accepted if any one cable has clamp_supports, and only then" {
+  sample = read(one_cable)
+  all_rigid: List<Text>? = ["rigid", "rigid"]
+  lists = [each(none, all_rigid), each(none, all_rigid), each(none, all_rigid)]
+  cables = List.filled_by(3, index => {
+    Cable { ..sample.cables[0], name: "C{index}", clamp_supports: lists[index] }
+  })
+
+  supports = List.filled_by(each(0..=2), index => Support { ..tripod, name: "prop{index}" })
+  source = job_text(cables, sample.dampers)
+    .replace(`"cables"`, `"supports": ` + json.encode(supports) + `, "cables"`)
+  if supports.is_empty() or lists.has(all_rigid) {
+    expect refusal(source) == "accepted"
+  } else {
+    expect refusal(source).contains("clamp_supports")
+  }
+}
+
 fn with_support_named(name: Str) -> Text {
   supported([tripod, Support { ..tripod, name }], ["tripod", "tripod"])
 }
