@@ -62,7 +62,8 @@
   refused for being too large to run.
 - A job needs a stage and a cable, and each cable a clamp position. An unknown field is refused.
 - `clamp_supports` is refused unless it has a name for each position, even if it's empty, and each
-  is spelled exactly as `rigid` or a support's name is. A support that no cable uses is fine.
+  is spelled exactly as `rigid` or a support's name is. A support that no cable uses is fine, so
+  long as some cable has `clamp_supports`, even with only `rigid`. One that's `null` is left out.
 - `fitted` is refused unless its damper is spelled exactly as one of the job's is, and its position
   and support are exactly one of that cable's listed pairs. So is a job with more of a kind fitted
   than its `stock`, whether or not they pass. A `fitted` or a `support` that's `null` is left out.

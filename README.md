@@ -40,7 +40,7 @@ report](test/cases/short_stock.out).
 | `stages` | The names of the work stages. |
 | `modes` | Modes 1 to this one are tested. |
 | `dampers` | Each has a `name`, a viscous `coefficient_kn_s_per_m`, a `stroke_mm` **from end to end**, a `stock` of all that you own, fitted or not, and optionally a `max_force_kn`. |
-| `supports` | Optional. The struts or tripods that a damper may stand on. Each has a `name`, a `stiffness_kn_per_m`, and optionally a `max_force_kn`. They have no stock. |
+| `supports` | Optional. The struts or tripods that a damper may stand on. Each has a `name`, a `stiffness_kn_per_m`, and optionally a `max_force_kn`. They have no stock. A job that lists any is refused unless at least one cable has `clamp_supports`. |
 | `cables` | Each has a `name`, a `length_m`, a `mass_kg_per_m` and the next six. Leave out the cable that's being replaced. |
 | `tensions_kn` | One for each stage. |
 | `clamp_positions_m` | Distances from the anchor that can be reached. None may be over 0.4 × length / (`modes` + 1), since farther out the modes can't be measured apart. |
@@ -87,7 +87,8 @@ Proved of every job that's accepted:
   any cable at any stage. A step that's within that limit, or right at it, is never called too long.
 - It has a stage and a cable. No two of its stages, cables, dampers or supports share a name, and
   none of your supports is named `rigid`.
-- Each cable has a clamp position, and each position is on `rigid` or on one of your supports.
+- Each cable has a clamp position, and each position is on `rigid` or on one of your supports. If
+  you list a support, some cable has `clamp_supports`.
 - No clamp is too far out, and there are enough segments. That those two limits are the ones given
   above is only tested.
 - What's fitted is one of your dampers, at one of that cable's listed pairs. No more of a kind are

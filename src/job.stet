@@ -242,6 +242,7 @@ fn accept(file: JobFile) -> Job {
   }
 
   if file.time_step_s is some(step) { check_time_step(step, file, segments) }
+  check_supports_are_placed(file.cables, supports)
 
   Job {
     stages: file.stages,
@@ -297,6 +298,14 @@ fn check_clamp_supports(cable: Cable, supports: [Support]) {
   for name in names {
     if name != rigid and not supports.any(support => support.name == name) {
       fail cable.refusal("no support is named \"{name}\"")
+    }
+  }
+}
+
+fn check_supports_are_placed(cables: [Cable], supports: [Support]) {
+  if not supports.is_empty() and cables.all(cable => cable.clamp_supports is none) {
+    fail Refusal {
+      message: "supports are listed, but no cable has clamp_supports to say where they stand",
     }
   }
 }

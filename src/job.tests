@@ -15,10 +15,16 @@ test "a job is read" {
 
 test "a job keeps every number that was entered" (seed: u64, stock: Size, size: Quantity) {
   varied = varied_job(seed)
+  on_rigid = Cable {
+    ..varied.cables[0],
+    name: "on rigid",
+    clamp_supports: varied.cables[0].clamp_positions_m.map(_ => "rigid"),
+  }
+
   file = JobFile {
     stages: varied.stages,
     modes: varied.modes,
-    cables: varied.cables.map(cable => Cable { ..cable, amplitude_mm: size }),
+    cables: varied.cables.map(cable => Cable { ..cable, amplitude_mm: size }) + [on_rigid],
     dampers: varied.dampers.map(damper => Damper { ..damper, stroke_mm: size, stock }),
     supports: varied.supports + [Support { name: "spare", stiffness_kn_per_m: size }],
     segments: 77,

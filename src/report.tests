@@ -47,10 +47,11 @@ fn full_report(source: Str) -> Text {
 }
 
 test "supports are shown only if a cable lists them, even if they're all rigid" {
-  unused = supported([tripod], []).replace(`, "clamp_supports": []`, "")
-  expect full_report(unused) == full_report(one_cable)
+  unlisted = supported([], []).replace(`, "clamp_supports": []`, "")
+  expect full_report(unlisted) == full_report(one_cable)
 
   report = full_report(supported([], ["rigid", "rigid"]))
+  expect full_report(supported([tripod], ["rigid", "rigid"])) == report
   expect report.count("  clamp m  support  damping %") == 2 and report.count("  rigid    ") == 3
   expect report.contains("C1: fit D100 at 3 m from the anchor.")
 }

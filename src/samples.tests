@@ -87,6 +87,10 @@ pub fn varied_job(seed: u64, has_fitted: Bool = false) -> Job {
     for edit cable in cables {
       if rng.below(4) > 0 { add_supports(edit cable, supports, edit rng) }
     }
+
+    if cables.all(cable => cable.clamp_supports is none) {
+      add_supports(edit cables[0], supports, edit rng)
+    }
   }
 
   if rng.below(2) == 0 {
