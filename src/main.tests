@@ -199,6 +199,14 @@ test "a job that lists a tripod but puts no clamp on it is refused" with scenari
   )
 }
 
+test "a job with a cable that's slack at one stage is refused" with scenarios {
+  expect_refusal(
+    "slack_stage",
+    `cable S6: it's slack at 340 kN, in stage "slackened": `
+      + "that's under 5 times its weight of about 68.1206 kN",
+  )
+}
+
 test "a reader that goes away ends the tool with 141" with scenarios {
   with_tool(() => {
     process = start_command("job.json")
