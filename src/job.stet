@@ -82,6 +82,9 @@ pub type Job {
   claim not @stages.is_empty() and not @cables.is_empty()
   claim every cable in @cables { cable.tensions_kn.size == @stages.size }
 
+  // No cable is slack at any stage.
+  claim every cable in @cables { cable.is_pulled_by_at_least(5.0 - 5e-12) }
+
   // Every mode can be measured, at every clamp position.
   claim @segments >= decay.segments_per_mode * @modes
   claim every cable in @cables { cable.has_measurable_clamps(@modes) }
@@ -105,6 +108,13 @@ pub type Job {
 
   // No job has a time step that's too long for any cable at any stage.
   claim if @time_step_s is some(step) { waves_cross_at_most(1.0 + 1e-12, step, @cables, @segments) }
+
+// At every stage, the tension is at least that many times the cable's weight.
+pub spec fn Cable.is_pulled_by_at_least(self, weights: F64) -> Bool {
+  every tension in @tensions_kn {
+    tension >= weights * (9.81 * @mass_kg_per_m * @length_m / 1000.0)
+  }
+}
 
 spec fn Cable.has_measurable_clamps(self, modes: Modes) -> Bool {
   not @clamp_positions_m.is_empty() and every position_m in @clamp_positions_m {

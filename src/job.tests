@@ -68,6 +68,32 @@ test "each stage needs its tension" {
   expect refusal(changed("2000", "1, 2")) == "cable C1: it has 3 tensions for 2 stages"
 }
 
+type Decimeters = Int where 300 <= it <= 4000
+type Kilograms = Int where 1 <= it <= 200
+
+// The limit is worked out in whole numbers, so that it's the decimal that a person would type.
+test "five times a cable's weight is accepted and any less isn't, on any cable at any stage" (
+  decimeters: Decimeters,
+  kg_per_m: Kilograms,
+) {
+  sample = read(one_cable)
+  var cables = List.filled_by(2, index => Cable { ..sample.cables[0], name: "C{index}" })
+  (index, stage) = (each(0, 1), each(0, 1))
+  limit_kn = F64.from_decimal(5 * 981 * kg_per_m * decimeters, -6)
+  cables[index].length_m = F64.from_decimal(decimeters, -1)
+  cables[index].mass_kg_per_m = F64(kg_per_m)
+  cables[index].tensions_kn = [limit_kn, limit_kn]
+  expect refusal(job_text(cables, sample.dampers)) == "accepted"
+
+  cables[index].tensions_kn[stage] = limit_kn * (1.0 - 5e-14)
+  expect refusal(job_text(cables, sample.dampers)) == "accepted"
+
+  slack_kn = limit_kn * each(1.0 - 2e-13, 0.999, 1.0 / 9.81, 1e-8)
+  cables[index].tensions_kn[stage] = slack_kn
+  expect refusal(job_text(cables, sample.dampers))
+    .starts_with("cable C{index}: it's slack at {slack_kn} kN, in stage \"{stage + 1}\"")
+}
+
 test "a clamp has to be near the anchor" {
   expect refusal(changed("[1, 3]", "[]")) == "cable C1: it has no clamp positions"
   expect refusal(changed("[1, 3]", "[13.33]")) == "accepted"
