@@ -23,6 +23,7 @@
    doesn't.
 8. I'm told to keep a damper only if it's the one that I entered for that cable, at that position
    and on that support.
+9. No damper is recommended for a cable that's slack at any stage.
 
 ## Other rules that a user would notice
 - Every mode is taken to reach the cable's amplitude.
@@ -33,8 +34,10 @@
 - A reading exactly at the required damping, the stroke or a force rating passes. No margin is
   added.
 - A time step or a clamp position that's exactly at its limit is accepted. To allow for rounding, so
-  is one that's over by up to one part in 10^13. Neither limit depends on the support.
-- One clamp that's too far out refuses the whole job.
+  is one that's over by up to one part in 10^13. Neither limit depends on the support. A tension
+  has the same allowance under its limit.
+- One clamp that's too far out refuses the whole job, and so does one slack cable. The refusal names
+  the first such cable, and the first stage at which it's slack.
 - Every damper is tried at every listed pair of position and support. Unless it's kept, each kind
   goes on the passing pair where its weakest mode, at its worst stage, is damped most. The first
   listed wins a tie.
@@ -57,9 +60,9 @@
 - A row's faults come in this order: too little damping, over stroke, over damper force, over
   support force.
 - Damping is printed rounded down, and stroke, force and half-life rounded up.
-- Every quantity lies between 1e-9 and 1e9 of its unit, so a slack cable is refused. `modes` is at
-  most 65,535 and `segments` at most 2^32, which are both far more than could be run. No job is
-  refused for being too large to run.
+- Every quantity lies between 1e-9 and 1e9 of its unit. `modes` is at most 65,535 and `segments` at
+  most 2^32, which are both far more than could be run. No job is refused for being too large to
+  run.
 - A job needs a stage and a cable, and each cable a clamp position. An unknown field is refused.
 - `clamp_supports` is refused unless it has a name for each position, even if it's empty, and each
   is spelled exactly as `rigid` or a support's name is. A support that no cable uses is fine, so

@@ -42,7 +42,7 @@ report](test/cases/short_stock.out).
 | `dampers` | Each has a `name`, a viscous `coefficient_kn_s_per_m`, a `stroke_mm` **from end to end**, a `stock` of all that you own, fitted or not, and optionally a `max_force_kn`. |
 | `supports` | Optional. The struts or tripods that a damper may stand on. Each has a `name`, a `stiffness_kn_per_m`, and optionally a `max_force_kn`. They have no stock. A job that lists any is refused unless at least one cable has `clamp_supports`. |
 | `cables` | Each has a `name`, a `length_m`, a `mass_kg_per_m` and the next six. Leave out the cable that's being replaced. |
-| `tensions_kn` | One for each stage. |
+| `tensions_kn` | One for each stage. None may be below five times the cable's weight, which is 9.81 × `mass_kg_per_m` × `length_m` / 1000 kN, since a slack cable is nothing like the one that's simulated. |
 | `clamp_positions_m` | Distances from the anchor that can be reached. None may be over 0.4 × length / (`modes` + 1), since farther out the modes can't be measured apart. |
 | `clamp_supports` | Optional. The name of a support for each position, in order. List a position again to try it with another support. `rigid` is always available, and has no give and no force limit. Without this field, the cable is on `rigid` everywhere. |
 | `amplitude_mm` | How far the wind swings the cable to either side, at its widest point. Stroke and force are in proportion to it. |
@@ -85,6 +85,8 @@ Proved of every job that's accepted:
 - It has the stages, modes, cables, dampers, supports, segments and time step that you entered.
 - If you give a time step, no wave crosses more than one segment in it (to one part in 10^12), on
   any cable at any stage. A step that's within that limit, or right at it, is never called too long.
+- No tension is below five times its cable's weight (to one part in 10^12), so no slack cable is
+  recommended a damper. A tension that's over that limit, or right at it, is never called slack.
 - It has a stage and a cable. No two of its stages, cables, dampers or supports share a name, and
   none of your supports is named `rigid`.
 - Each cable has a clamp position, and each position is on `rigid` or on one of your supports. If

@@ -82,7 +82,7 @@ pub type Job {
   claim not @stages.is_empty() and not @cables.is_empty()
   claim every cable in @cables { cable.tensions_kn.size == @stages.size }
 
-  // No cable is slack at any stage.
+  // No cable is slack at any stage, so no plan can recommend a damper for one that is.
   claim every cable in @cables { cable.is_pulled_by_at_least(5.0 - 5e-12) }
 
   // Every mode can be measured, at every clamp position.
@@ -110,7 +110,7 @@ pub type Job {
   claim if @time_step_s is some(step) { waves_cross_at_most(1.0 + 1e-12, step, @cables, @segments) }
 
 // At every stage, the tension is at least that many times the cable's weight.
-pub spec fn Cable.is_pulled_by_at_least(self, weights: F64) -> Bool {
+spec fn Cable.is_pulled_by_at_least(self, weights: F64) -> Bool {
   every tension in @tensions_kn {
     tension >= weights * (9.81 * @mass_kg_per_m * @length_m / 1000.0)
   }
@@ -253,6 +253,7 @@ fn accept(file: JobFile) -> Job {
 
   if file.time_step_s is some(step) { check_time_step(step, file, segments) }
   check_supports_are_placed(file.cables, supports)
+  for cable in file.cables { check_taut(cable, file.stages) }
 
   Job {
     stages: file.stages,
@@ -285,6 +286,27 @@ fn check_cable(cable: Cable, stage_count: Size, modes: Modes) {
   if cable.clamp_positions_m.is_empty() { fail cable.refusal("it has no clamp positions") }
   for position in cable.clamp_positions_m {
     if not cable.allows_clamp(position, modes) { fail cable.clamp_refusal(position, modes) }
+  }
+}
+
+// With less tension than this many times its weight, a cable is nothing like a taut string.
+const least_tension_in_weights = 5.0
+
+fn check_taut(cable: Cable, stages: [Name]) {
+  claim if succeeds { cable.is_pulled_by_at_least(5.0 - 5e-12) }
+
+  // A tension that's right at the limit is accepted, whichever way its numbers were rounded.
+  claim if cable.is_pulled_by_at_least(5.0 - 5e-14) { succeeds }
+
+  weight_kn = 9.81 * cable.mass_kg_per_m * cable.length_m / 1000.0
+  for stage, tension in cable.tensions_kn {
+    if tension * decay.rounding_allowance < least_tension_in_weights * weight_kn {
+      about_kn = round_down(weight_kn * decay.rounding_allowance, significant_digits: 6)
+      fail cable.refusal(
+        "it's slack at {tension} kN, in stage \"{stages[stage]}\": "
+          + "that's under {least_tension_in_weights} times its weight of about {about_kn} kN"
+      )
+    }
   }
 }
 

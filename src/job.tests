@@ -120,8 +120,10 @@ test "a refused clamp isn't given advice that can't be followed" {
   expect refusal(changed(`"modes": 2`, `"modes": 4999`)).contains("keep within 0.008 m")
 }
 
+// The cable is light enough to be taut at any length.
 fn with_clamp(length_m: F64, modes: Modes, position_m: F64) -> Text {
   changed(`"segments": 40,`, "")
+    .replace(`"mass_kg_per_m": 50`, `"mass_kg_per_m": 1e-5`)
     .replace(`"modes": 2`, "\"modes\": {modes}")
     .replace(`"length_m": 100`, "\"length_m\": {length_m}")
     .replace("[1, 3]", "[{position_m}]")

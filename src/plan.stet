@@ -38,11 +38,6 @@ pub fn make(job: Job) -> List<Advice> {
     }
   }
 
-  // No damper is recommended for a cable that's slack at any stage.
-  claim every index, cable in job.cables {
-    result[index].recommended is none or cable.is_pulled_by_at_least(5.0 - 5e-12)
-  }
-
   // Its position and support are a pair that's listed, and the readings that come with it are its
   // own.
   claim every index, cable in job.cables {

@@ -99,7 +99,7 @@ test "on the exact string, no recommended damper is 2% past its damping, stroke 
 }
 
 test "one stage or one mode can rule a damper out" {
-  expect summary(changed("2000, 3125", each("200, 3125", "2000, 50000"))) == ["nothing"]
+  expect summary(changed("2000, 3125", each("250, 3125", "2000, 50000"))) == ["nothing"]
   expect summary(changed(`"modes": 2`, `"modes": 4`).replace("40", "80")) == ["nothing"]
 }
 

@@ -63,11 +63,13 @@ pub fn varied_job(seed: u64, has_fitted: Bool = false) -> Job {
   var cables = List<Cable>()
   for index in 0..1 + rng.below(4) {
     length_m = between(edit rng, 40.0, 300.0)
+    mass_kg_per_m = between(edit rng, 20.0, 120.0)
+    taut_kn = max(1500.0, 0.05 * mass_kg_per_m * length_m)
     cables.push(Cable {
       name: "C{index}",
       length_m,
-      mass_kg_per_m: between(edit rng, 20.0, 120.0),
-      tensions_kn: List.filled_by(stages.size, _ => between(edit rng, 1500.0, 8000.0)),
+      mass_kg_per_m,
+      tensions_kn: List.filled_by(stages.size, _ => between(edit rng, taut_kn, 8000.0)),
       clamp_positions_m: List.filled_by(
         1 + rng.below(3),
         _ => between(edit rng, 0.01 * length_m, 0.07 * length_m),
