@@ -207,6 +207,17 @@ test "a job with a cable that's slack at one stage is refused" with scenarios {
   )
 }
 
+fn expect_report(name: Str, exit_code: u8) {
+  with_tool(() => {
+    expect run_command("-", input: case_file("{name}.json"))
+      == CommandResult { exit_code, stdout: case_file("{name}.out") }
+  })
+}
+
+test "a cable is stripped of its damper only if that serves one more" with scenarios {
+  expect_report(each("left_up", "clamp_moved", "stripped"), 1)
+}
+
 test "a reader that goes away ends the tool with 141" with scenarios {
   with_tool(() => {
     process = start_command("job.json")

@@ -7,6 +7,8 @@ import ./samples {
 }
 import ./trial { Placement, Reading }
 
+const example: Str = embed "../examples/bridge.json"
+
 // Says what's recommended for each cable, as in "D100 at 3" or "keep D100 at 3 on tripod".
 fn summary(source: Str) -> List<Text> {
   job = jobs.read(source)
@@ -301,6 +303,17 @@ test "no more fitted dampers are given up than are needed, and the easiest cable
 
   expect summary(job_text(cables, good_and_weak(2, 2)))
     == ["keep good at 3", "weak at 3", "good at 3"]
+}
+
+// Returns the README's bridge, with these requirements for S6 and S8.
+fn bridge(s6_percent: Str, s8_percent: Str) -> Text {
+  example.replace("0.6", "S6_PERCENT").replace("0.9", s8_percent).replace("S6_PERCENT", s6_percent)
+}
+
+// Nothing gives S6 more than the 1.379% of its VD-90.
+test "a damper that just misses stays up, if a spare would serve the other cable" {
+  fitted = `"S6", "fitted": {"damper": "VD-90", "clamp_position_m": 3.6}`
+  expect summary(bridge("1.38", "0.6").replace(`"S6"`, fitted)) == ["nothing", "VD-250 at 4.1"]
 }
 
 // Returns a job whose five cables compete for a few dampers, with many ties. The stiffer a damper
