@@ -163,53 +163,88 @@ fn needed_share(job: Job, cable: Cable, placement: Placement) -> F64? {
 
 data Choice { damper: Size, trips: Int, share: F64 }
 
-// Tries every way, and returns the fewest cables left out, the fewest dampers to fit with that
-// many, and the least total share with both.
-fn best_by_search(choices: [List<Choice>], left: [Int]) -> (Int, Int, F64) {
-  first = choices.first() else return (0, 0, 0.0)
-  (left_out, trips, total) = best_by_search(choices[1..], left)
-  var best = (left_out + 1, trips, total)
-  for choice in first {
-    if left[choice.damper] == 0 { continue }
-    var remaining = copy left
-    remaining[choice.damper] -= 1
-    rest = best_by_search(choices[1..], remaining)
-    with_choice = (rest.0, rest.1 + choice.trips, rest.2 + choice.share)
-    if with_choice < best { best = with_choice }
+// Counts the cables that have a damper fitted, get none, and have to give theirs up because no
+// other of its kind is free.
+fn stripped(job: Job, kinds: [Size?]) -> Int {
+  var free = job.dampers.map(damper => Int(damper.stock)), count = 0
+  for kind in kinds { free[kind else continue] -= 1 }
+  for index, cable in job.cables {
+    own = job.dampers.find_where(damper => damper.name == cable.fitted?.damper) else continue
+    if kinds[index] is not none { continue }
+    if free[own] > 0 { free[own] -= 1 } else { count += 1 }
   }
 
-  best
+  count
+}
+
+// Returns the cables that a plan leaves out, the dampers that it has to fit, and the cables that it
+// strips.
+fn drawbacks(job: Job, plan: [Choice?]) -> (Int, Int, Int) {
+  (
+    plan.count(choice => choice is none),
+    plan.sum(choice => choice?.trips else 0),
+    stripped(job, plan.map(choice => choice?.damper)),
+  )
+}
+
+// Returns every way to give each cable one of its choices or nothing, within the stock.
+fn every_plan(job: Job, choices: [List<Choice>]) -> List<List<Choice?>> {
+  var plans: List<List<Choice?>> = [[]]
+  for own in choices {
+    var longer = List<List<Choice?>>()
+    for plan in plans {
+      longer.push(plan + [none])
+      for choice in own {
+        used = plan.count(each => each?.damper == choice.damper)
+        if used < job.dampers[choice.damper].stock { longer.push(plan + [choice]) }
+      }
+    }
+
+    plans = longer
+  }
+
+  plans
+}
+
+fn choice_of(job: Job, cable: Cable, placement: Placement) -> Choice? {
+  Choice {
+    damper: placement.damper,
+    trips: Int(not is_already_on(job, cable, placement)),
+    share: try needed_share(job, cable, placement),
+  }
 }
 
 fn expect_best_plan(job: Job, advice: [Advice]) {
-  var choices = List<List<Choice>>(), left_out = 0, trips = 0, total = 0.0
+  var choices = List<List<Choice>>(), planned = List<Choice?>()
   for index, cable in job.cables {
     choices.push([])
     for damper in 0..job.dampers.size {
       for clamp, position_m in cable.clamp_positions_m {
         placement = Placement { damper, position_m, support: listed_support(job, cable, clamp) }
-        share = needed_share(job, cable, placement) else continue
-        choices[index].push(Choice {
-          damper,
-          trips: Int(not is_already_on(job, cable, placement)),
-          share,
-        })
+        choices[index].push(choice_of(job, cable, placement) else continue)
       }
     }
 
-    if advice[index].recommended is some(chosen) {
-      total += needed_share(job, cable, chosen.placement) else panic("it was recommended")
-      trips += Int(not advice[index].is_kept)
-    } else {
-      left_out += 1
-    }
+    planned.push(advice[index].recommended.map(chosen => {
+      choice_of(job, cable, chosen.placement) else panic("it was recommended")
+    }))
+
+    expect advice[index].is_kept == (planned[index]?.trips == 0)
   }
 
-  best = best_by_search(choices, job.dampers.map(damper => Int(damper.stock)))
-  expect left_out == best.0 and trips == best.1
+  plans = every_plan(job, choices)
+  expect plans.has(planned)
 
-  // The plan rounds each share to a millionth.
-  expect total.is_near(best.2, 1e-6 * F64(job.cables.size))
+  least = drawbacks(job, planned)
+  total = planned.sum(choice => choice?.share else 0.0)
+  for other in plans {
+    expect drawbacks(job, other) >= least
+
+    // The plan rounds each share to a millionth.
+    if drawbacks(job, other) == least {
+      expect other.sum(choice => choice?.share else 0.0) >= total - 1e-6 * F64(job.cables.size)
+    }
+  }
 }
 
 test "no other plan serves more cables, or as many with more to spare" (seed: u64) {
@@ -217,7 +252,7 @@ test "no other plan serves more cables, or as many with more to spare" (seed: u6
   expect_best_plan(job, make(job))
 }
 
-test "with dampers fitted, no other plan serves more cables, or as many and keeps more" (
+test "with dampers fitted, no other plan serves more, or then keeps more, or then strips fewer" (
   seed: u64,
 ) {
   job = varied_job(seed, has_fitted: true)
@@ -318,7 +353,7 @@ test "a damper that just misses stays up, if a spare would serve the other cable
 
 // Returns a job whose five cables compete for a few dampers, with many ties. The stiffer a damper
 // is, the more it damps and the less stroke it has, so no kind suits every cable.
-fn crowded_job(edit rng: random.Rng) -> Job {
+fn crowded_job(edit rng: random.Rng, required_percents: [F64]) -> Job {
   var dampers = List.filled_by(3, kind => Damper {
     name: "D{kind}",
     coefficient_kn_s_per_m: [20.0, 35.0, 80.0][kind],
@@ -328,7 +363,7 @@ fn crowded_job(edit rng: random.Rng) -> Job {
 
   var cables = List<Cable>()
   for index in 0..5 {
-    var cable = sample_cable("C{index}", [0.3, 0.6, 1.0][rng.below(3)])
+    var cable = sample_cable("C{index}", required_percents[rng.below(required_percents.size)])
     cable.clamp_positions_m = [3.0, 2.8]
     cable.amplitude_mm = [50.0, 50.0, 100.0, 200.0][rng.below(4)]
     if edit dampers.get(rng.below(5)) is some(damper) {
@@ -340,6 +375,28 @@ fn crowded_job(edit rng: random.Rng) -> Job {
   }
 
   jobs.read(job_text(cables, dampers))
+}
+
+// Most of the fitted dampers miss, and some cables can't be served at all.
+test "in a crowded job, no plan that serves and keeps as many strips fewer" {
+  set_time_limit(120s)
+  var rng = random.new(2), with_stripping = 0, with_one_left_up = 0
+  for _ in 0..150 {
+    job = crowded_job(edit rng, [0.3, 0.42, 0.7, 1.3, 9.0])
+    advice = make(job)
+    expect_best_plan(job, advice)
+
+    kinds = advice.map(each => each.recommended?.placement.damper)
+    var unserved = 0
+    for index, cable in job.cables {
+      unserved += Int(cable.fitted is not none and kinds[index] is none)
+    }
+
+    with_stripping += Int(stripped(job, kinds) > 0)
+    with_one_left_up += Int(stripped(job, kinds) < unserved)
+  }
+
+  expect with_stripping >= 20 and with_one_left_up >= 20  // Both outcomes were met.
 }
 
 // Plans without regard to rule 7 in NOTES.md: keeps all that passes, and shares the rest out as a
@@ -369,7 +426,7 @@ test "all that passes is kept and the rest is shared as usual, unless that serve
   set_time_limit(120s)
   var rng = random.new(1), clashes = 0
   for _ in 0..100 {
-    job = crowded_job(edit rng)
+    job = crowded_job(edit rng, [0.3, 0.6, 1.0])
     advice = make(job)
     expect_best_plan(job, advice)
 
