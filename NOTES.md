@@ -24,6 +24,9 @@
 8. I'm told to keep a damper only if it's the one that I entered for that cable, at that position
    and on that support.
 9. No damper is recommended for a cable that's slack at any stage.
+10. No plan that serves as many cables, and keeps as many dampers, strips fewer cables than mine. A
+    cable is stripped if it has a fitted damper, is recommended none, and has to give that one up
+    because no other of its kind is free.
 
 ## Other rules that a user would notice
 - Every mode is taken to reach the cable's amplitude.
@@ -41,12 +44,15 @@
 - Every damper is tried at every listed pair of position and support. Unless it's kept, each kind
   goes on the passing pair where its weakest mode, at its worst stage, is damped most. The first
   listed wins a tie.
-- Of the plans that serve the most cables, those that keep the most fitted dampers come first. Of
-  those, the one with the most to spare is chosen: the least total of required damping over damping
-  given. So when stock is short, it's usually the hardest cables that go without.
+- Of the plans that serve the most cables, those that keep the most fitted dampers come first, and
+  then those that strip the fewest cables. Of those, the one with the most to spare is chosen: the
+  least total of required damping over damping given. So when stock is short, it's usually the
+  hardest cables that go without.
 - So a fitted damper that passes is kept, even where another damper or position would damp more,
-  unless rule 7 needs it elsewhere. Then its cable always gets another kind. A cable whose fitted
-  damper fails is planned like any other, and that damper is shared with the rest.
+  unless rule 7 needs it elsewhere. Then its cable always gets another kind.
+- A fitted damper that fails is shared with the rest, if its cable gets another. If not, it's left
+  up while the stock allows. Then it isn't recommended, isn't `kept` and doesn't count in `used`,
+  and the report doesn't say whether it stays.
 - A kept damper counts in `used`. Its row in the summary ends with `kept`, and its sentence has
   `keep` in place of `fit`.
 - A fitted damper that isn't kept gets a line just before its cable's sentence. That says that it

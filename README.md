@@ -30,6 +30,12 @@ There's one exception. If keeping them all would leave more cables without a dam
 do are moved, and their cables get another kind. The report says of each that it `passes, but
 another cable needs it`.
 
+A cable is *stripped* if it has a fitted damper, is recommended none, and has to give that one up
+because no other of its kind is free. Of the plans that serve the most cables and keep the most
+dampers, you get one that strips the fewest. A failing damper that's left up isn't recommended or
+`kept`, and doesn't count in `used`. So you can leave up as many of a kind as `in stock` is over
+`used`.
+
 ## The job
 A job is a JSON file, such as [examples/bridge.json](examples/bridge.json). For one with supports
 and ratings, see [this job](test/cases/short_stock.json) and [its

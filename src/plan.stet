@@ -1,6 +1,6 @@
 // Decides which damper goes where.
 import ./job { Cable, Job }
-import ./stock
+import ./stock { Cost, Offers }
 import ./trial { Trial, run_all, simulate_mode, try_everything }
 
 // All that was tried on one cable, and what to fit, if anything will do and is in stock. It's kept
@@ -70,23 +70,24 @@ pub fn make(job: Job) -> List<Advice> {
   // No other choice of the dampers that pass, within the stock, serves more cables.
   claim every kinds: List<Size?> {
     if could_be_fitted(kinds, job, result) {
-      stock.served(kinds) <= result.count(advice => advice.recommended is not none)
+      kinds.count(given => given is not none)
+        <= result.count(advice => advice.recommended is not none)
     }
   }
 
   trials = job.cables.map(cable => run_all(job, cable))
-  offers =
+  in_stock = job.dampers.map(damper => damper.stock) + [job.cables.size]
+  var offers =
     List.filled_by(job.cables.size, index => offers_for(job, job.cables[index], trials[index]))
-  in_stock = job.dampers.map(damper => damper.stock)
-  shares = stock.share_out(offers, in_stock)
-  plan = List.filled_by(
+  if job.cables.any(cable => cable.fitted is not none) {
+    offers = with_ties_broken(offers, in_stock, nothing: job.dampers.size)
+  }
+
+  shares = stock.share_out(offers, in_stock, nothing: job.dampers.size)
+  List.filled_by(
     job.cables.size,
     index => advise(job, job.cables[index], trials[index], shares[index]),
   )
-
-  prove plan.count(advice => advice.recommended is not none) == stock.served(shares)
-
-  plan
 }
 
 // `kinds` has a kind of damper or none for each cable.
@@ -123,14 +124,17 @@ pub spec fn stays_put(job: Job, cable: Cable, advice: Advice) -> Bool {
   }
 }
 
-fn advise(job: Job, cable: Cable, trials: [Trial], share: Size?) -> Advice {
-  claim identical(result.trials, trials) and result.recommended?.placement.damper == share
+// A kind that doesn't pass is the cable's own, left up, or else stands for nothing.
+fn advise(job: Job, cable: Cable, trials: [Trial], kind: Size) -> Advice {
+  claim identical(result.trials, trials)
+  claim result.recommended?.placement.damper
+    == if has_passing(job, cable, trials, kind) { kind } else { none }
   claim if result.recommended is some(chosen) {
     chosen.meets_limits(job, cable) and any trial in trials { identical(trial, chosen) }
   }
 
-  kind = share else return Advice { trials, recommended: none, is_kept: false }
-  chosen = choose(job, cable, trials, kind) else panic("only a kind that passes is offered")
+  chosen = choose(job, cable, trials, kind)
+    else return Advice { trials, recommended: none, is_kept: false }
   Advice { trials, recommended: chosen, is_kept: chosen.placement.is_fitted(job, cable) }
 }
 
@@ -158,19 +162,35 @@ pub fn best_passing(job: Job, cable: Cable, trials: [Trial], kind: Size) -> Tria
     .max_by(trial => trial.least_damping_percent())
 }
 
-// An offer's cost is the share of its damping that the cable needs, in millionths, and a trip
-// unless it's fitted already. One trip outweighs every cable's share. So of the plans that serve
-// the most cables, the cheapest keeps the most dampers, and then has the most to spare.
-fn offers_for(job: Job, cable: Cable, trials: [Trial]) -> stock.Offers {
-  claim every kind in 0..job.dampers.size {
-    stock.has_offer(result, kind) == has_passing(job, cable, trials, kind)
+// Returns an offer for each kind of damper, and then one for having nothing on the cable.
+fn offers_for(job: Job, cable: Cable, trials: [Trial]) -> Offers {
+  List.filled_by(job.dampers.size, kind => offer_for(job, cable, trials, kind))
+    + [Cost { left_out: 1, stripped: Int(cable.fitted is not none) }]
+}
+
+// A damper that passes costs a trip, unless it's kept, and the share of its damping that the cable
+// needs, in millionths. One that doesn't can only be left up where it's fitted. That takes it from
+// the stock without serving the cable, but saves stripping it.
+fn offer_for(job: Job, cable: Cable, trials: [Trial], kind: Size) -> Cost? {
+  chosen = choose(job, cable, trials, kind) else {
+    return if cable.fitted?.damper == job.dampers[kind].name { Cost { left_out: 1 } } else { none }
   }
 
-  trip_cost = 1_000_000 * job.cables.size + 1
-  List.filled_by(job.dampers.size, kind => {
-    chosen = try choose(job, cable, trials, kind)
-    needed_share = cable.required_damping_percent / chosen.least_damping_percent()
-    millionths = (1e6 * needed_share).round().to_int(0, 1_000_000) else panic("the trial passed")
-    if chosen.placement.is_fitted(job, cable) { millionths } else { millionths + trip_cost }
-  })
+  needed_share = cable.required_damping_percent / chosen.least_damping_percent()
+  Cost {
+    trips: Int(not chosen.placement.is_fitted(job, cable)),
+    needed_share: (1e6 * needed_share).round().to_int(0, 1_000_000) else panic("the trial passed"),
+  }
+}
+
+// Twin cables make plans tie. The search would settle that for a twin whose fitted damper fails,
+// even if it's in no danger of being stripped. So a tie goes to the plan that's most like the one
+// that would be made if stripping cost nothing.
+fn with_ties_broken(offers: [Offers], in_stock: [Size], nothing: Size) -> List<Offers> {
+  regardless = offers.map(row => row.map(offer => offer.map(cost => Cost { ..cost, stripped: 0 })))
+  usual = stock.share_out(regardless, in_stock, nothing)
+  List.filled_by(offers.size, cable => List.filled_by(in_stock.size, kind => {
+    cost = try offers[cable][kind]
+    Cost { ..cost, tie_break: Int(cost.left_out == 0 and kind != usual[cable]) }
+  }))
 }

@@ -351,6 +351,32 @@ test "a damper that just misses stays up, if a spare would serve the other cable
   expect summary(bridge("1.38", "0.6").replace(`"S6"`, fitted)) == ["nothing", "VD-250 at 4.1"]
 }
 
+test "a cable has first call on its own damper, if moving the clamp will do" {
+  own = Cable { ..sample_cable("own", 1.0), fitted: Fitted { ..at_1_m, damper: "good" } }
+  expect summary(job_text([sample_cable("easy", 0.01), own], good_and_weak(1, 0)))
+    == ["nothing", "good at 3"]
+}
+
+test "two cables are stripped to serve two others, but none is to give them more to spare" {
+  cables = [
+    fitted_cable("hopeless", 9.0, "good"),
+    fitted_cable("hopeless too", 9.0, "good"),
+    sample_cable("a", 0.4),
+    sample_cable("b", 0.3),
+  ]
+
+  (weak_stock, for_a, for_b) = each((0, "good", "good"), (1, "good", "weak"), (2, "weak", "weak"))
+  expect summary(job_text(cables, good_and_weak(2, weak_stock)))
+    == ["nothing", "nothing", "{for_a} at 3", "{for_b} at 3"]
+}
+
+test "the first of two twins gets the last damper, unless that would strip the other" {
+  cables = [sample_cable("first", 1.0), fitted_cable("second", 1.0, "weak")]
+  expect summary(job_text(cables, good_and_weak(1, 1))) == ["good at 3", "nothing"]
+  expect summary(job_text(cables + [sample_cable("easy", 0.3)], good_and_weak(1, 1)))
+    == ["nothing", "good at 3", "weak at 3"]
+}
+
 // Returns a job whose five cables compete for a few dampers, with many ties. The stiffer a damper
 // is, the more it damps and the less stroke it has, so no kind suits every cable.
 fn crowded_job(edit rng: random.Rng, required_percents: [F64]) -> Job {
@@ -399,8 +425,8 @@ test "in a crowded job, no plan that serves and keeps as many strips fewer" {
   expect with_stripping >= 20 and with_one_left_up >= 20  // Both outcomes were met.
 }
 
-// Plans without regard to rule 7 in NOTES.md: keeps all that passes, and shares the rest out as a
-// job of its own, with nothing fitted.
+// Plans without regard to rules 7 and 10 in NOTES.md: keeps all that passes, and shares the rest
+// out as a job of its own, with nothing fitted.
 fn keep_then_share(job: Job) -> List<Placement?> {
   var dampers = job.dampers, others = List<Cable>(), kept = List<Placement?>()
   for cable in job.cables {
@@ -422,7 +448,7 @@ fn keep_then_share(job: Job) -> List<Placement?> {
   kept.map(placement => placement else rest.remove(0).recommended?.placement)
 }
 
-test "all that passes is kept and the rest is shared as usual, unless that serves fewer cables" {
+test "all that passes is kept and the rest is shared as usual, unless another plan is better" {
   set_time_limit(120s)
   var rng = random.new(1), clashes = 0
   for _ in 0..100 {
@@ -433,8 +459,12 @@ test "all that passes is kept and the rest is shared as usual, unless that serve
     planned = advice.map(each => each.recommended?.placement)
     all_kept = keep_then_share(job)
     if planned == all_kept { continue }
-    clashes += 1
-    expect planned.count(each => each is none) < all_kept.count(each => each is none)
+    if planned.count(each => each is none) < all_kept.count(each => each is none) {
+      clashes += 1
+    } else {
+      expect stripped(job, planned.map(each => each?.damper))
+        < stripped(job, all_kept.map(each => each?.damper))
+    }
 
     // A cable whose own damper passes is never left bare for another's sake.
     for index, cable in job.cables {

@@ -1,22 +1,35 @@
 import graph
 import random
 
+// The share of each kind's damping that a cable needs, or none if that kind doesn't pass.
+type Shares = List<Int?>
+
+// Shares out the stock among cables that have nothing fitted.
+fn serve(needs: [Shares], stock: [Size]) -> List<Size?> {
+  offers = needs.map(row => {
+    row.map(need => need.map(needed_share => Cost { needed_share })) + [Cost { left_out: 1 }]
+  })
+
+  share_out(offers, stock + [needs.size], nothing: stock.size)
+    .map(kind => if kind < stock.size { kind } else { none })
+}
+
 test "an easy cable gives up the kind that a hard one needs" {
-  easy: Offers = [1, 900]
-  hard: Offers = [500, none]
-  expect share_out([easy, hard], [1, 1]) == [1, 0]
-  expect share_out([easy, hard], [1 << 40, 1]) == [0, 0]
-  expect share_out([easy, hard], [1, 0]) == [0, none]
-  expect share_out([easy, hard], [0, 0]) == [none, none]
-  expect share_out([[], []], []) == [none, none]
+  easy: Shares = [1, 900]
+  hard: Shares = [500, none]
+  expect serve([easy, hard], [1, 1]) == [1, 0]
+  expect serve([easy, hard], [1 << 40, 1]) == [0, 0]
+  expect serve([easy, hard], [1, 0]) == [0, none]
+  expect serve([easy, hard], [0, 0]) == [none, none]
+  expect serve([[], []], []) == [none, none]
 }
 
 test "the rule refuses an overdrawn stock, a kind that wasn't offered and a missing cable" {
-  offered: Offers = [0, none]
-  claim is_allowed([0, none], [offered, offered], [1, 1])
-  claim not is_allowed([0, 0], [offered, offered], [1, 1])
-  claim not is_allowed([0, 1], [offered, offered], [1, 1])
-  claim not is_allowed([0], [offered, offered], [1, 1])
+  offered: Offers = [Cost {}, none, Cost { left_out: 1 }]
+  claim is_allowed([0, 2], [offered, offered], [1, 1, 2])
+  claim not is_allowed([0, 0], [offered, offered], [1, 1, 2])
+  claim not is_allowed([0, 1], [offered, offered], [1, 1, 2])
+  claim not is_allowed([0], [offered, offered], [1, 1, 2])
 }
 
 // Tries every way, and returns the fewest cables left out, and the least cost with that many.
@@ -47,10 +60,10 @@ test "no other sharing serves more cables, or as many for less" (
   expect outcome(offers, stock) == best_by_search(costs, stock)
 }
 
-// Returns how many cables `share_out` leaves out, and what the rest cost.
-fn outcome(offers: [Offers], stock: [Size]) -> (Int, Int) {
+// Returns how many cables `serve` leaves out, and what the rest cost.
+fn outcome(offers: [Shares], stock: [Size]) -> (Int, Int) {
   var left_out = 0, total = 0
-  for cable, given in share_out(offers, stock) {
+  for cable, given in serve(offers, stock) {
     if given is some(kind) {
       total += offers[cable][kind] else panic("it was offered")
     } else {
@@ -63,7 +76,7 @@ fn outcome(offers: [Offers], stock: [Size]) -> (Int, Int) {
 
 // Returns the same as `best_by_search`, by the library's cheapest flow. One unit may flow from the
 // source to each cable, on to a kind that it's offered, and to the sink while that kind lasts.
-fn best_by_flow(offers: [Offers], stock: [Size]) -> (Int, Int) {
+fn best_by_flow(offers: [Shares], stock: [Size]) -> (Int, Int) {
   source = offers.size + stock.size
   sink = source + 1
   var edges = List<(Int, Int)>(), capacities = List<u32>(), costs = List<u32>()
@@ -89,7 +102,7 @@ fn best_by_flow(offers: [Offers], stock: [Size]) -> (Int, Int) {
 }
 
 test "a large job is shared as well as by a flow, even with many ties" (seed: u64, has_ties: Bool) {
-  var rng = random.new(seed), offers = List<Offers>()
+  var rng = random.new(seed), offers = List<Shares>()
   stock = List.filled_by(1 + rng.below(10), _ => Size(rng.below(6)))
   for _ in 0..rng.below(40) {
     var row = List<Int?>()
@@ -114,6 +127,6 @@ test "every cable moves along, if that makes room for one more" {
   }
 
   offers[20][0] = 1_000_000
-  shares = share_out(offers, List.filled(21, Size(1)))
+  shares = serve(offers, List.filled(21, Size(1)))
   for cable, given in shares { expect given == (cable + 1) % 21 }
 }
