@@ -218,6 +218,11 @@ test "a cable is stripped of its damper only if that serves one more" with scena
   expect_report(each("left_up", "clamp_moved", "stripped"), 1)
 }
 
+// S9's tension is exactly five times its weight, and no cable uses the tripod.
+test "a tiny requirement gets the best damper that's left, beside an ordinary one" with scenarios {
+  expect_report("tiny_requirement", 0)
+}
+
 test "a reader that goes away ends the tool with 141" with scenarios {
   with_tool(() => {
     process = start_command("job.json")

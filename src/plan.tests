@@ -351,6 +351,14 @@ test "a damper that just misses stays up, if a spare would serve the other cable
   expect summary(bridge("1.38", "0.6").replace(`"S6"`, fitted)) == ["nothing", "VD-250 at 4.1"]
 }
 
+test "a tiny requirement gets the damper with the most to spare, whichever is listed first" {
+  job = jobs.read(bridge(each("1e-6", "1e-9"), "0.9"))
+  dampers = each(job.dampers, job.dampers.reversed())
+  s6 = Cable { ..job.cables[0], tensions_kn: [3350.0, 4300.0] }
+  source = job_text([s6], dampers).replace(`"modes": 2, "segments": 40`, `"modes": 3`)
+  expect summary(source) == ["VD-90 at 3.6"]
+}
+
 test "a cable has first call on its own damper, if moving the clamp will do" {
   own = Cable { ..sample_cable("own", 1.0), fitted: Fitted { ..at_1_m, damper: "good" } }
   expect summary(job_text([sample_cable("easy", 0.01), own], good_and_weak(1, 0)))
