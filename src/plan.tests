@@ -1,3 +1,4 @@
+import math
 import random
 import ./exact
 import ./job as jobs { Damper, Fitted, Support }
@@ -236,13 +237,13 @@ fn expect_best_plan(job: Job, advice: [Advice]) {
   expect plans.has(planned)
 
   least = drawbacks(job, planned)
-  total = planned.sum(choice => choice?.share else 0.0)
+  less_planned = planned.map(choice => -(choice?.share else 0.0))
   for other in plans {
     expect drawbacks(job, other) >= least
 
-    // The plan rounds each share to a millionth.
+    // The sum is exact, so that a large share can't hide a difference in a small one.
     if drawbacks(job, other) == least {
-      expect other.sum(choice => choice?.share else 0.0) >= total - 1e-6 * F64(job.cables.size)
+      expect math.exact_sum(other.map(choice => choice?.share else 0.0) + less_planned) >= 0.0
     }
   }
 }
@@ -431,6 +432,17 @@ test "in a crowded job, no plan that serves and keeps as many strips fewer" {
   }
 
   expect with_stripping >= 20 and with_one_left_up >= 20  // Both outcomes were met.
+}
+
+// Some requirements differ only in their last digits.
+test "the most to spare decides, among requirements of any size" {
+  set_time_limit(120s)
+  var rng = random.new(3)
+  for _ in 0..40 {
+    percents = List.filled_by(2, _ => F64(10).pow(-9.0 * rng.float()))
+    job = crowded_job(edit rng, percents + [1e-9, 1.00000000000001e-9, 0.3, 0.300000000000001])
+    expect_best_plan(job, make(job))
+  }
 }
 
 // Plans without regard to rules 7 and 10 in NOTES.md: keeps all that passes, and shares the rest
