@@ -46,8 +46,8 @@
   listed wins a tie.
 - Of the plans that serve the most cables, those that keep the most fitted dampers come first, and
   then those that strip the fewest cables. Of those, the one with the most to spare is chosen: the
-  least total of required damping over damping given. So when stock is short, it's usually the
-  hardest cables that go without.
+  least total of required damping over damping given. The total is exact, so that decides however
+  little is required. When stock is short, it's usually the hardest cables that go without.
 - So a fitted damper that passes is kept, even where another damper or position would damp more,
   unless rule 7 needs it elsewhere. Then its cable always gets another kind.
 - A fitted damper that fails is shared with the rest, if its cable gets another. If not, it's left

@@ -1,4 +1,5 @@
 // Decides which damper goes where.
+import big
 import ./job { Cable, Job }
 import ./stock { Cost, Offers }
 import ./trial { Trial, run_all, simulate_mode, try_everything }
@@ -169,18 +170,23 @@ fn offers_for(job: Job, cable: Cable, trials: [Trial]) -> Offers {
 }
 
 // A damper that passes costs a trip, unless it's kept, and the share of its damping that the cable
-// needs, in millionths. One that doesn't can only be left up where it's fitted. That takes it from
-// the stock without serving the cable, but saves stripping it.
+// needs. One that doesn't can only be left up where it's fitted. That takes it from the stock
+// without serving the cable, but saves stripping it.
 fn offer_for(job: Job, cable: Cable, trials: [Trial], kind: Size) -> Cost? {
   chosen = choose(job, cable, trials, kind) else {
     return if cable.fitted?.damper == job.dampers[kind].name { Cost { left_out: 1 } } else { none }
   }
 
-  needed_share = cable.required_damping_percent / chosen.least_damping_percent()
   Cost {
     trips: Int(not chosen.placement.is_fitted(job, cable)),
-    needed_share: (1e6 * needed_share).round().to_int(0, 1_000_000) else panic("the trial passed"),
+    needed_share: in_whole_units(cable.required_damping_percent / chosen.least_damping_percent()),
   }
+}
+
+// Returns a share in units of 2^-96, so that totals are exact. Nothing is rounded off, since the
+// least share is 1e-9% of 100%, and a float that large is a multiple of 2^-89.
+fn in_whole_units(share: F64) -> i128 {
+  big.Integer.from_float(share.ldexp(96))?.to_i128() else panic("a share is at most 1")
 }
 
 // Twin cables make plans tie. The search would settle that for a twin whose fitted damper fails,

@@ -5,10 +5,10 @@
 // The drawbacks of what a cable gets, or their total for several cables. Costs are compared a field
 // at a time, so the least difference in one outweighs any in those after it.
 pub data Cost {
-  left_out: Int = 0,      // Cables that are recommended nothing.
-  trips: Int = 0,         // Recommended dampers that aren't kept.
-  stripped: Int = 0,      // Cables that are left out, and lose the damper that they had.
-  needed_share: Int = 0,  // Required damping over damping given, in millionths.
+  left_out: Int = 0,       // Cables that are recommended nothing.
+  trips: Int = 0,          // Recommended dampers that aren't kept.
+  stripped: Int = 0,       // Cables that are left out, and lose the damper that they had.
+  needed_share: i128 = 0,  // Required damping over damping given, in units of 2^-96.
   tie_break: Int = 0,
 }
 
