@@ -129,6 +129,18 @@ fn with_clamp(length_m: F64, modes: Modes, position_m: F64) -> Text {
     .replace("[1, 3]", "[{position_m}]")
 }
 
+test "a cable that's too short for any clamp isn't told where to put one" {
+  reason = "m is too far from the anchor to measure mode 3: no clamp position is near enough"
+  expect refusal(with_clamp(5e-9, 3, 2e-9)) == "cable C1: a clamp at 2e-9 {reason}"
+  expect refusal(with_clamp(5e-9, 3, 1e-9))
+    == "cable C1: a clamp at 1e-9 {reason}, unless you test fewer modes"
+}
+
+// The limit works out at 20 m, but 20 m over this length rounds to just beyond it.
+test "a clamp isn't told to keep within a distance that's refused by a rounding" {
+  expect refusal(with_clamp(449.999999999955, 8, 20.0)).contains("keep within 19.99 m")
+}
+
 type Millimeters = Int where 1 <= it <= 2_000_000
 type Percent = Int where 1 <= it <= 100
 

@@ -223,6 +223,14 @@ test "a tiny requirement gets the best damper that's left, beside an ordinary on
   expect_report("tiny_requirement", 0)
 }
 
+test "a chain that's too fine for any time step isn't told to use one" with scenarios {
+  expect_refusal(
+    "no_step",
+    `cable S6: a time step of 1 s is too long for 4300 kN, in stage "S7 removed": `
+      + "no time step is short enough",
+  )
+}
+
 test "a reader that goes away ends the tool with 141" with scenarios {
   with_tool(() => {
     process = start_command("job.json")
