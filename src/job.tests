@@ -464,3 +464,61 @@ test "a refusal names the tightest cable and stage, and a step that's just withi
   expect (suggested.to_float() else panic("it's a number")) > 0.99 * limit_s
   expect refusal(source.replace(`"time_step_s":9`, `"time_step_s":` + suggested)) == "accepted"
 }
+
+// Takes a way to enter one value in a job, and tries the advice that's given for `too_much`. That's
+// a number that's accepted and is within 1% of the limit, or else that not even 1e-9 would do.
+fn expect_sound_advice(too_much: F64, before_number: Str, hopeless: Str, entered: fn(F64) -> Text) {
+  message = refusal(entered(too_much))
+  if message == "accepted" { return }
+
+  expect message.contains(hopeless) == (refusal(entered(1e-9)) != "accepted")
+  expect message.contains(hopeless) != message.contains(before_number)
+  if message.cut_text(before_number).1 is some(advice) {
+    limit = advice.cut(' ').0.to_float() else panic("it's a number")
+    expect refusal(entered(limit)) == "accepted" and refusal(entered(1.011 * limit)) != "accepted"
+  }
+}
+
+fn expect_sound_clamp_advice(length_m: F64, modes: Modes) {
+  expect_sound_advice(1e9, "keep within ", "no clamp position is near enough", position_m => {
+    with_clamp(length_m, modes, position_m)
+  })
+}
+
+fn expect_sound_step_advice(length_m: F64, segments: chain.Segments) {
+  source = with_clamp(length_m, 1, 1e-9).replace(`"cables"`, "\"segments\": {segments}, \"cables\"")
+  expect_sound_advice(1e9, ": use ", "no time step is short enough", step_s => {
+    with_step(source, "{step_s}")
+  })
+}
+
+type Thousandths = Int where 0 <= it <= 1000
+
+test "at any scale, a refusal suggests a number that's accepted, or says that none is" (
+  scale: Thousandths,
+  modes: Modes,
+  segments: chain.Segments,
+) {
+  length_m = F64(10).pow(-8.0 + 17.0 * F64(scale) / 1000.0)
+  expect_sound_clamp_advice(length_m, modes)
+  expect_sound_step_advice(length_m, max(segments, 20))
+}
+
+// Returns the floats that are nearest to a value, on both sides.
+fn neighbors(value: F64) -> List<F64> {
+  List.filled_by(9, index => F64.from_bits(value.bits() + u64(index) - 4))
+}
+
+test "so it does where the limit is a round number but for its last bit, or the least allowed" {
+  limit = each(1e-9, 20.0)
+  for modes in 1..=12 {
+    for length_m in neighbors(limit / decay.farthest_clamp(modes)) {
+      expect_sound_clamp_advice(length_m, modes)
+    }
+  }
+
+  wave_speed = F64(3125.0 * 1000.0 / 1e-5).sqrt()
+  for length_m in neighbors(limit * wave_speed * 20.0 / decay.rounding_allowance) {
+    expect_sound_step_advice(length_m, 20)
+  }
+}
