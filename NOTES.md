@@ -41,6 +41,9 @@
   has the same allowance under its limit.
 - One clamp that's too far out refuses the whole job, and so does one slack cable. The refusal names
   the first such cable, and the first stage at which it's slack.
+- A refusal only suggests a time step or a clamp position that's accepted. If there's none, it says
+  `no time step is short enough` or `no clamp position is near enough`. The second adds `unless you
+  test fewer modes`, if that would do for the position that was entered.
 - Every damper is tried at every listed pair of position and support. Unless it's kept, each kind
   goes on the passing pair where its weakest mode, at its worst stage, is damped most. The first
   listed wins a tie.

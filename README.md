@@ -122,4 +122,5 @@ Only tested:
   fitted damper. It's compared with a plain model of it.
 - The exit code.
 - Decoding the JSON, and which names count as the same.
-- That a sound job is accepted, and that the time step or clamp position a refusal suggests works.
+- That a sound job is accepted, and that a refusal suggests a time step or clamp position that
+  works, or rightly says that none does.

@@ -8,6 +8,8 @@ import ./decay
 // The range is far wider than any bridge needs. It keeps products of these from overflowing.
 pub type Quantity = F64 where 1e-9 <= it <= 1e9, "must be a positive number, from 1e-9 to 1e9"
 
+const least_quantity: Quantity = 1e-9
+
 pub type Name = Text where is_name(it), "must not be blank, or hold control characters"
 pub type Modes = Int where 1 <= it <= 65_535
 
@@ -379,11 +381,15 @@ fn Cable.allows_clamp(self, position_m: Quantity, modes: Modes) -> Bool {
 }
 
 fn Cable.clamp_refusal(self, position_m: Quantity, modes: Modes) -> Refusal {
-  farthest_m = round_down(decay.farthest_clamp(modes) * @length_m, significant_digits: 4)
-  or_else = if @allows_clamp(position_m, 1) { ", or test fewer modes" } else { "" }
+  limit_m = decay.farthest_clamp(modes) * @length_m
+  (advice, or_else) = match suggestion(limit_m, 4, each => @allows_clamp(each, modes)) {
+    some(farthest_m) => ("keep within {farthest_m} m", ", or test fewer modes")
+    none => ("no clamp position is near enough", ", unless you test fewer modes")
+  }
+
   @refusal(
-    "a clamp at {position_m} m is too far from the anchor to measure mode {modes}: "
-      + "keep within {farthest_m} m{or_else}"
+    "a clamp at {position_m} m is too far from the anchor to measure mode {modes}: {advice}"
+      + if @allows_clamp(position_m, 1) { or_else } else { "" }
   )
 }
 
@@ -410,14 +416,31 @@ fn step_refusal(step_s: Quantity, file: JobFile, segments: chain.Segments) -> Re
     else panic("a job has cables")
   tension = cable.highest_tension_kn()
   stage = cable.tensions_kn.find(tension) else panic("the highest tension is one of them")
-  longest = round_down(cable.longest_step_s(tension, segments), significant_digits: 3)
+  limit_s = cable.longest_step_s(tension, segments)
+  advice = match suggestion(limit_s, 3, each => cable.allows_step(each, tension, segments)) {
+    some(longest_s) => "use {longest_s} s or less"
+    none => "no time step is short enough"
+  }
+
   cable.refusal(
     "a time step of {step_s} s is too long for {tension} kN, in stage \"{file.stages[stage]}\": "
-      + "use {longest} s or less"
+      + advice
   )
 }
 
 fn Cable.highest_tension_kn(self) -> Quantity { @tensions_kn.max() else panic("a job has stages") }
+
+// Returns a round number that's just within an upper limit, or none if no quantity is. It's tried
+// first, since the check may round the other way from the limit.
+fn suggestion(limit: F64, significant_digits: Int, is_allowed: fn(Quantity) -> Bool) -> Quantity? {
+  for near in [limit, limit / decay.rounding_allowance] {
+    if Quantity.of(round_down(near, significant_digits)) is some(value) and is_allowed(value) {
+      return value
+    }
+  }
+
+  if is_allowed(least_quantity) { least_quantity } else { none }
+}
 
 fn round_down(value: F64, significant_digits: Int) -> F64 {
   var (digits, exponent) = value.decimal_digits() else panic("the value is finite")
