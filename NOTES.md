@@ -1,19 +1,15 @@
 # Notes
 
 ## Open questions about the spec
-1. Should a fitted damper that passes stay up even if that costs another cable its damper? The
-   ticket for `fitted` says that it's kept, but doesn't mention rule 7, and the two can clash. Say
-   that your one VD-90 is on S6, which a spare VD-40 would also suit, and S8 now needs a VD-90.
-   Keeping it would leave S8 bare. For now rule 7 wins: the VD-90 moves, and the report says why.
-   If you'd rather save the trip, rule 7 needs an exception for what's kept.
+None.
 
 ## Rules that must always hold
-1. A damper that's recommended makes every tested mode die away as fast as I required, at every
-   stage, on the very support that the report names.
-2. A damper that's recommended never runs out of stroke on that support, in any tested mode at any
-   stage.
-3. A damper that's recommended never puts more force on itself or its support than either is rated
-   for, in any tested mode at any stage.
+1. In the simulation's readings, a damper that's recommended makes every tested mode die away as
+   fast as I required, at every stage, on the very support that the report names.
+2. In those readings, a damper that's recommended never runs out of stroke on that support, in any
+   tested mode at any stage.
+3. In those readings, a damper that's recommended never puts more force on itself or its support
+   than either is rated for, in any tested mode at any stage.
 4. I'm never told to fit more dampers of a kind than I have.
 5. A time step that's too long for the highest tension is refused, and no other is, within the
    range that every quantity has.
@@ -52,7 +48,8 @@
   least total of required damping over damping given. The total is exact, so that decides however
   little is required. When stock is short, it's usually the hardest cables that go without.
 - So a fitted damper that passes is kept, even where another damper or position would damp more,
-  unless rule 7 needs it elsewhere. Then its cable always gets another kind.
+  unless rule 7 needs it elsewhere. Then its cable always gets another kind. Nothing else moves it,
+  not even two cables' gains together, or saving a cable from being stripped.
 - A fitted damper that fails is shared with the rest, if its cable gets another. If not, it's left
   up while the stock allows. Then it isn't recommended, isn't `kept` and doesn't count in `used`,
   and the report doesn't say whether it stays.
@@ -70,8 +67,8 @@
   support force.
 - Damping is printed rounded down, and stroke, force and half-life rounded up.
 - Every quantity lies between 1e-9 and 1e9 of its unit. `modes` is at most 65,535 and `segments` at
-  most 2^32, which are both far more than could be run. No job is refused for being too large to
-  run.
+  most 2^32, which are both far more than could be run. No run is announced or refused for
+  being long.
 - A job needs a stage and a cable, and each cable a clamp position. An unknown field is refused.
 - `clamp_supports` is refused unless it has a name for each position, even if it's empty, and each
   is spelled exactly as `rigid` or a support's name is. A support that no cable uses is fine, so

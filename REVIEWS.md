@@ -96,3 +96,8 @@ above are still open.
    which passes on S8 with 0.745%, stays on the shelf. The report does say that S6 has no damper,
    and exits with 1. Unlike in 4, leaving it up would cost no cable anything that it needs. Should a
    failing damper stay up where its cable gets nothing else, and no other cable needs it?
+
+## 2027-01-07, the owner's answers
+All that's above is closed. The bug is fixed, and so are 1, 4, 6 and 7. The owner settled 2, 3 and 5
+as the program stood: no margin is added, serving one more cable wins over keeping a damper, and no
+run is announced or refused for being long. NOTES.md has the rules.

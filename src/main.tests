@@ -231,6 +231,11 @@ test "a chain that's too fine for any time step isn't told to use one" with scen
   )
 }
 
+// Swapping the two kinds would give both cables far more to spare.
+test "a damper that passes isn't moved for two cables' gains together" with scenarios {
+  expect_report("kept_despite_gains", 0)
+}
+
 test "a reader that goes away ends the tool with 141" with scenarios {
   with_tool(() => {
     process = start_command("job.json")
