@@ -1,6 +1,7 @@
 // Shares out the dampers in stock among the cables. Giving each cable its favorite in turn could
 // use up the only kind that suits a later one. So the sharing is improved one damper at a time, by
 // the series of swaps that saves the most. This is the method of successive shortest paths.
+part stock_proof
 
 // The drawbacks of what a cable gets, or their total for several cables. Costs are compared a field
 // at a time, so the least difference in one outweighs any in those after it.
@@ -48,6 +49,23 @@ pub spec fn has_offer(offers: Offers, kind: Int) -> Bool {
   0 <= kind < offers.size and offers[kind] is not none
 }
 
+// The first three fields of a cost: the cables left out, the trips and the cables stripped.
+pub type Counts = (Int, Int, Int)
+
+pub spec fn counts_of(offers: Offers, kind: Int) -> Counts {
+  if 0 <= kind < offers.size and offers[kind] is some(cost) {
+    (cost.left_out, cost.trips, cost.stripped)
+  } else {
+    (0, 0, 0)
+  }
+}
+
+// Adds up the counts of the first `cables` cables.
+pub spec fn total(shares: [Size], offers: [Offers], cables: Int) -> Counts {
+  if cables <= 0 or cables > shares.size or cables > offers.size { return (0, 0, 0) }
+  added(total(shares, offers, cables - 1), counts_of(offers[cables - 1], shares[cables - 1]))
+}
+
 // Takes the offers for each cable and the stock of each kind, and returns the kind that each cable
 // gets, at the least total cost. `nothing` is the kind that stands for going without, which every
 // cable can have.
@@ -56,13 +74,29 @@ pub fn share_out(offers: [Offers], stock: [Size], nothing: Size) -> List<Size> {
   require offers.all(row => row.size == stock.size and row[nothing] is not none)
 
   claim is_allowed(result, offers, stock)
+  claim every other: List<Size> {
+    if is_allowed(other, offers, stock) {
+      total(result, offers, offers.size) <= total(other, offers, offers.size)
+    }
+  }
 
   var shares = List.filled(offers.size, nothing)
   loop {
     invariant is_allowed(shares, offers, stock)
 
     moves = cheapest_moves(shares, offers, stock.size)
-    kind = cheapest_in_stock(moves, shares, stock) else return shares
+    kind = cheapest_in_stock(moves, shares, stock) else {
+      prove every other: List<Size> {
+        if is_allowed(other, offers, stock) {
+          total(shares, offers, offers.size) <= total(other, offers, offers.size)
+        }
+      } by {
+        none_does_better(other, shares, moves, offers, stock)
+      }
+
+      return shares
+    }
+
     hand_out(edit shares, kind, moves)
   }
 }
@@ -85,7 +119,11 @@ spec fn are_offered(moves: [Move?], offers: [Offers]) -> Bool {
 // Returns the best use for one more damper of each kind, or none if it would save nothing. This is
 // Bellman and Ford's search.
 fn cheapest_moves(shares: [Size], offers: [Offers], kinds: Size) -> List<Move?> {
+  require shares.size == offers.size
+
   claim result.size == kinds and are_offered(result, offers)
+  claim every kind in 0..kinds { price(result, kind) >= (0, 0, 0) }
+  claim every cable, given in shares { is_settled(given, offers[cable], result) }
 
   var moves = List<Move?>()
   moves.grow_to(kinds, none)
@@ -93,12 +131,43 @@ fn cheapest_moves(shares: [Size], offers: [Offers], kinds: Size) -> List<Move?> 
   // A cable only needs another turn once a better use has been found for the kind that it has.
   var improved_in_pass = List.filled(kinds, 0), pass = 0
   loop {
+    invariant every last in improved_in_pass { last <= pass }
+    invariant every each, own in shares {
+      own >= kinds or improved_in_pass[own] == pass or is_settled(own, offers[each], moves)
+    }
+
     pass += 1
     for cable, given in shares {
+      invariant every last in improved_in_pass { last <= pass }
+      invariant every each, own in shares {
+        if own >= kinds {
+          each >= cable
+        } else {
+          improved_in_pass[own] >= (if each < cable { pass } else { pass - 1 })
+            or is_settled(own, offers[each], moves)
+        }
+      }
+
       if improved_in_pass[given] < pass - 1 { continue }
       held = offers[cable][given] else panic("a cable only has what it was offered")
       release = cost_of(moves[given]).minus(held)
+      spec moves_before = moves
+      spec improved_before = improved_in_pass
       for kind, offer in offers[cable] {
+        invariant identical(moves[given], moves_before[given])
+        invariant every each in 0..kinds {
+          price(moves, each) >= price(moves_before, each)
+            and (improved_in_pass[each] == pass
+              or (improved_in_pass[each] == improved_before[each]
+                and price(moves, each) == price(moves_before, each)))
+        }
+
+        invariant every each in 0..kind {
+          if has_offer(offers[cable], each) {
+            priced(given, offers[cable], moves) <= priced(each, offers[cable], moves)
+          }
+        }
+
         cost = release.plus(offer else continue)
         if cost_of(moves[kind]) <= cost { continue }
         moves[kind] = Move { cable, cost }
