@@ -24,7 +24,7 @@ It's 141 if the output's reader has gone, as after `| head`, and 102 if memory w
 ## Running it again
 Once dampers are up, say so with each cable's `fitted`, as [this job](test/cases/kept.json) does.
 One that still passes is marked `kept`, even if another damper or position would damp more. One
-that doesn't has its faults named, and is shared out with the rest.
+that doesn't has its faults named, and may be moved along its cable or go to another.
 
 There's one exception. If keeping them all would leave more cables without a damper, as few as will
 do are moved, and their cables get another kind. The report says of each that it `passes, but
@@ -82,10 +82,11 @@ Proved of every plan, where a kept damper counts as recommended:
 - No more dampers are assigned than are in stock.
 - Every damper is tried at every listed pair. No other choice among those that pass would serve more
   cables from your stock.
+- None that serves as many would keep more dampers. None that serves and keeps as many would strip
+  fewer cables, provided that you leave up the failing dampers that the stock allows.
 - A recommended damper is marked as kept if, and only if, it's the one that you entered for that
   cable, at that position and on that support.
-- A fitted damper that passes is never moved to another position or support on its own cable. When
-  it may be taken off that cable is only tested.
+- A fitted damper that passes is never moved to another position or support on its own cable.
 
 Proved of every job that's accepted:
 - It has the stages, modes, cables, dampers, supports, segments and time step that you entered.
@@ -113,11 +114,10 @@ Only tested:
   conversion to and from real units. (Stroke and force are proved never to treat one of your
   supports as rigid, but damping isn't.) Generated jobs' readings and recommendations are compared
   with the exact solution, and one job's readings with the usual design formulas.
-- That a fitted damper that passes is taken off only if more cables are served that way. Then as few
-  as possible are taken off, and their cables get another kind.
+- That a cable gets another kind if a fitted damper that passes is taken off it.
 - That a damper that isn't kept goes where it damps most, or on the first listed pair in a tie, and
   that the stock is shared to leave the most damping to spare. Small plans are compared with a
-  search of every choice, and larger ones with a library's answer.
+  search of every choice, for requirements down to 1e-9%, and larger ones with a library's answer.
 - The printed report, including the support that it names, the nearest miss and what it says of a
   fitted damper. It's compared with a plain model of it.
 - The exit code.

@@ -1,7 +1,9 @@
 // Decides which damper goes where.
+part plan_proof
+
 import big
 import ./job { Cable, Job }
-import ./stock { Cost, Offers }
+import ./stock { Cost, Counts, Offers }
 import ./trial { Trial, run_all, simulate_mode, try_everything }
 
 // All that was tried on one cable, and what to fit, if anything will do and is in stock. It's kept
@@ -76,6 +78,12 @@ pub fn make(job: Job) -> List<Advice> {
     }
   }
 
+  // The plan can be carried out, with some failing dampers left up, so that no other outcome serves
+  // more cables, or as many and keeps more dampers, or as many of both and strips fewer cables.
+  claim any outcome: List<Size?> {
+    follows(outcome, job, result) and is_best(outcome, job, result)
+  }
+
   trials = job.cables.map(cable => run_all(job, cable))
   in_stock = job.dampers.map(damper => damper.stock) + [job.cables.size]
   var offers =
@@ -85,10 +93,25 @@ pub fn make(job: Job) -> List<Advice> {
   }
 
   shares = stock.share_out(offers, in_stock, nothing: job.dampers.size)
-  List.filled_by(
+  plan = List.filled_by(
     job.cables.size,
     index => advise(job, job.cables[index], trials[index], shares[index]),
   )
+
+  spec outcome = shares.map(kind => damper_of(job, kind))
+  prove is_true_problem(offers, in_stock, job, plan)
+  prove follows(outcome, job, plan)
+  proof is_best_outcome(outcome, shares, offers, in_stock, job, plan)
+  prove every kinds: List<Size?> {
+    if could_be_fitted(kinds, job, plan) {
+      kinds.count(given => given is not none)
+        <= plan.count(advice => advice.recommended is not none)
+    }
+  } by {
+    serves_most(kinds, outcome, job, plan)
+  }
+
+  plan
 }
 
 // `kinds` has a kind of damper or none for each cable.
@@ -122,6 +145,66 @@ pub spec fn stays_put(job: Job, cable: Cable, advice: Advice) -> Bool {
     was_entered(job, cable, trial)
       and trial.meets_limits(job, cable)
       and advice.recommended?.placement.damper == trial.placement.damper
+  }
+}
+
+// An outcome has the kind of damper that's on each cable after the work, or none if it's bare. That
+// damper passes, or else it's the cable's own, left up. Either way it's one of the stock.
+pub spec fn is_possible(outcome: [Size?], job: Job, advice: [Advice]) -> Bool {
+  outcome.size == job.cables.size
+    and advice.size == job.cables.size
+    and (every index, cable in job.cables {
+      could_be_on(job, cable, advice[index].trials, outcome[index])
+    })
+    and every kind, damper in job.dampers { outcome.count(given => given == kind) <= damper.stock }
+}
+
+spec fn could_be_on(job: Job, cable: Cable, trials: [Trial], given: Size?) -> Bool {
+  kind = given else return true
+  kind < job.dampers.size
+    and (has_passing(job, cable, trials, kind) or cable.fitted?.damper == job.dampers[kind].name)
+}
+
+// The dampers that pass in this outcome are the ones that are recommended.
+pub spec fn follows(outcome: [Size?], job: Job, advice: [Advice]) -> Bool {
+  outcome.size == job.cables.size
+    and advice.size == job.cables.size
+    and every index, cable in job.cables {
+      is_served =
+        outcome[index] is some(kind) and has_passing(job, cable, advice[index].trials, kind)
+      advice[index].recommended?.placement.damper == if is_served { outcome[index] } else { none }
+    }
+}
+
+pub spec fn is_best(outcome: [Size?], job: Job, advice: [Advice]) -> Bool {
+  is_possible(outcome, job, advice) and every other: List<Size?> {
+    if is_possible(other, job, advice) {
+      drawbacks(outcome, job, advice, outcome.size) <= drawbacks(other, job, advice, other.size)
+    }
+  }
+}
+
+// Of the first `cables` cables, counts those that are left out, those that are served without
+// keeping their damper, and those that are stripped.
+spec fn drawbacks(outcome: [Size?], job: Job, advice: [Advice], cables: Int) -> Counts {
+  last = cables - 1
+  if not 0 <= last < min(job.cables.size, min(outcome.size, advice.size)) { return (0, 0, 0) }
+  before = drawbacks(outcome, job, advice, last)
+  own = drawbacks_on(job, job.cables[last], advice[last].trials, outcome[last])
+  (before.0 + own.0, before.1 + own.1, before.2 + own.2)
+}
+
+spec fn drawbacks_on(job: Job, cable: Cable, trials: [Trial], given: Size?) -> Counts {
+  kind = given else return (1, 0, Int(cable.fitted is not none))
+  if not has_passing(job, cable, trials, kind) { return (1, 0, 0) }
+  (0, Int(not can_keep(job, cable, trials, kind)), 0)
+}
+
+spec fn can_keep(job: Job, cable: Cable, trials: [Trial], kind: Size) -> Bool {
+  any trial in trials {
+    trial.placement.damper == kind
+      and was_entered(job, cable, trial)
+      and trial.meets_limits(job, cable)
   }
 }
 
@@ -165,6 +248,8 @@ pub fn best_passing(job: Job, cable: Cable, trials: [Trial], kind: Size) -> Tria
 
 // Returns an offer for each kind of damper, and then one for having nothing on the cable.
 fn offers_for(job: Job, cable: Cable, trials: [Trial]) -> Offers {
+  claim are_true_offers(result, job, cable, trials)
+
   List.filled_by(job.dampers.size, kind => offer_for(job, cable, trials, kind))
     + [Cost { left_out: 1, stripped: Int(cable.fitted is not none) }]
 }
@@ -193,6 +278,13 @@ fn in_whole_units(share: F64) -> i128 {
 // even if it's in no danger of being stripped. So a tie goes to the plan that's most like the one
 // that would be made if stripping cost nothing.
 fn with_ties_broken(offers: [Offers], in_stock: [Size], nothing: Size) -> List<Offers> {
+  claim result.size == offers.size and every cable, row in result {
+    row.size == offers[cable].size and every kind in 0..row.size {
+      stock.has_offer(row, kind) == stock.has_offer(offers[cable], kind)
+        and stock.counts_of(row, kind) == stock.counts_of(offers[cable], kind)
+    }
+  }
+
   regardless = offers.map(row => row.map(offer => offer.map(cost => Cost { ..cost, stripped: 0 })))
   usual = stock.share_out(regardless, in_stock, nothing)
   List.filled_by(offers.size, cable => List.filled_by(in_stock.size, kind => {

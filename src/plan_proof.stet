@@ -1,0 +1,143 @@
+// Why the cheapest sharing is the best plan. Each outcome is a sharing, whose cost counts the same
+// drawbacks.
+part of plan
+
+// The offers are the cable's possible outcomes, each at the cost of its drawbacks.
+spec fn are_true_offers(offers: Offers, job: Job, cable: Cable, trials: [Trial]) -> Bool {
+  offers.size == job.dampers.size + 1 and every kind in 0..offers.size {
+    stock.has_offer(offers, kind) == could_be_on(job, cable, trials, damper_of(job, kind))
+      and if stock.has_offer(offers, kind) {
+        stock.counts_of(offers, kind) == drawbacks_on(job, cable, trials, damper_of(job, kind))
+      }
+  }
+}
+
+spec fn damper_of(job: Job, kind: Int) -> Size? {
+  if 0 <= kind < job.dampers.size { Size(kind) } else { none }
+}
+
+spec fn is_true_problem(offers: [Offers], in_stock: [Size], job: Job, advice: [Advice]) -> Bool {
+  offers.size == job.cables.size
+    and advice.size == job.cables.size
+    and in_stock.size == job.dampers.size + 1
+    and in_stock[job.dampers.size] == job.cables.size
+    and (every kind, damper in job.dampers { in_stock[kind] == damper.stock })
+    and every index, cable in job.cables {
+      are_true_offers(offers[index], job, cable, advice[index].trials)
+    }
+}
+
+spec fn is_same(shares: [Size], outcome: [Size?], job: Job) -> Bool {
+  shares.size == outcome.size and every index, kind in shares {
+    kind <= job.dampers.size and outcome[index] == damper_of(job, kind)
+  }
+}
+
+proof fn is_a_sharing(
+  shares: [Size],
+  outcome: [Size?],
+  offers: [Offers],
+  in_stock: [Size],
+  job: Job,
+  advice: [Advice],
+) {
+  require is_true_problem(offers, in_stock, job, advice), is_same(shares, outcome, job)
+
+  claim stock.is_allowed(shares, offers, in_stock) == is_possible(outcome, job, advice)
+  claim if is_possible(outcome, job, advice) {
+    stock.total(shares, offers, offers.size) == drawbacks(outcome, job, advice, outcome.size)
+  }
+
+  prove every kind in 0..job.dampers.size {
+    shares.count(given => given == kind) == outcome.count(given => given == kind)
+  }
+
+  if is_possible(outcome, job, advice) {
+    adds_up(shares, outcome, offers, job, advice, offers.size)
+  }
+}
+
+proof fn adds_up(
+  shares: [Size],
+  outcome: [Size?],
+  offers: [Offers],
+  job: Job,
+  advice: [Advice],
+  cables: Int,
+) {
+  require 0 <= cables <= job.cables.size, shares.size == job.cables.size
+  require outcome.size == shares.size, offers.size == shares.size, advice.size == shares.size
+  require every index, cable in job.cables {
+    stock.counts_of(offers[index], shares[index])
+      == drawbacks_on(job, cable, advice[index].trials, outcome[index])
+  }
+
+  claim stock.total(shares, offers, cables) == drawbacks(outcome, job, advice, cables)
+
+  if cables > 0 { adds_up(shares, outcome, offers, job, advice, cables - 1) }
+}
+
+proof fn is_best_outcome(
+  outcome: List<Size?>,
+  shares: [Size],
+  offers: [Offers],
+  in_stock: [Size],
+  job: Job,
+  advice: [Advice],
+) {
+  require is_true_problem(offers, in_stock, job, advice), is_same(shares, outcome, job)
+  require stock.is_allowed(shares, offers, in_stock)
+  require every other: List<Size> {
+    if stock.is_allowed(other, offers, in_stock) {
+      stock.total(shares, offers, offers.size) <= stock.total(other, offers, offers.size)
+    }
+  }
+
+  claim is_best(outcome, job, advice)
+
+  is_a_sharing(shares, outcome, offers, in_stock, job, advice)
+  prove every other: List<Size?> {
+    if is_possible(other, job, advice) {
+      drawbacks(outcome, job, advice, outcome.size) <= drawbacks(other, job, advice, other.size)
+    }
+  } by {
+    is_a_sharing(
+      other.map(given => given else job.dampers.size),
+      other,
+      offers,
+      in_stock,
+      job,
+      advice,
+    )
+  }
+}
+
+proof fn serves_most(kinds: List<Size?>, outcome: [Size?], job: Job, advice: [Advice]) {
+  require is_best(outcome, job, advice), follows(outcome, job, advice)
+  require could_be_fitted(kinds, job, advice)
+
+  claim kinds.count(given => given is not none)
+    <= advice.count(each => each.recommended is not none)
+
+  prove is_possible(kinds, job, advice)
+
+  counts_left_out(kinds, outcome, job, advice, kinds.size)
+}
+
+proof fn counts_left_out(
+  kinds: [Size?],
+  outcome: [Size?],
+  job: Job,
+  advice: [Advice],
+  cables: Int,
+) {
+  require could_be_fitted(kinds, job, advice), follows(outcome, job, advice)
+  require 0 <= cables <= kinds.size
+
+  claim drawbacks(kinds, job, advice, cables).0
+    == cables - kinds[..cables].count(given => given is not none)
+  claim drawbacks(outcome, job, advice, cables).0
+    == cables - advice[..cables].count(each => each.recommended is not none)
+
+  if cables > 0 { counts_left_out(kinds, outcome, job, advice, cables - 1) }
+}
