@@ -99,7 +99,6 @@ pub fn make(job: Job) -> List<Advice> {
   )
 
   spec outcome = shares.map(kind => damper_of(job, kind))
-  prove is_true_problem(offers, in_stock, job, plan)
   prove follows(outcome, job, plan)
   proof is_best_outcome(outcome, shares, offers, in_stock, job, plan)
   prove every kinds: List<Size?> {

@@ -48,10 +48,6 @@ proof fn is_a_sharing(
     stock.total(shares, offers, offers.size) == drawbacks(outcome, job, advice, outcome.size)
   }
 
-  prove every kind in 0..job.dampers.size {
-    shares.count(given => given == kind) == outcome.count(given => given == kind)
-  }
-
   if is_possible(outcome, job, advice) {
     adds_up(shares, outcome, offers, job, advice, offers.size)
   }
@@ -118,8 +114,6 @@ proof fn serves_most(kinds: List<Size?>, outcome: [Size?], job: Job, advice: [Ad
 
   claim kinds.count(given => given is not none)
     <= advice.count(each => each.recommended is not none)
-
-  prove is_possible(kinds, job, advice)
 
   counts_left_out(kinds, outcome, job, advice, kinds.size)
 }

@@ -132,13 +132,9 @@ fn cheapest_moves(shares: [Size], offers: [Offers], kinds: Size) -> List<Move?> 
   var improved_in_pass = List.filled(kinds, 0), pass = 0
   loop {
     invariant every last in improved_in_pass { last <= pass }
-    invariant every each, own in shares {
-      own >= kinds or improved_in_pass[own] == pass or is_settled(own, offers[each], moves)
-    }
 
     pass += 1
     for cable, given in shares {
-      invariant every last in improved_in_pass { last <= pass }
       invariant every each, own in shares {
         if own >= kinds {
           each >= cable

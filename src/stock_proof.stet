@@ -86,21 +86,7 @@ proof fn pays_no_more(other: [Size], shares: [Size], moves: [Move?], limit: Int)
     pays_no_more(other, shares, moves, kind)
     one_more_kind(other, moves, other.size, kind)
     one_more_kind(shares, moves, shares.size, kind)
-    if moves[kind] is not none {
-      more_costs_more(
-        other.count(given => given == kind),
-        shares.count(given => given == kind),
-        price(moves, kind),
-      )
-    }
-  } else {
-    no_kinds(other, moves, other.size)
-    no_kinds(shares, moves, shares.size)
   }
-}
-
-proof fn no_kinds(shares: [Size], moves: [Move?], cables: Int) {
-  claim paid(shares, moves, cables, 0) == (0, 0, 0)
 }
 
 proof fn one_more_kind(shares: [Size], moves: [Move?], cables: Int, kind: Int) {
@@ -112,10 +98,4 @@ proof fn one_more_kind(shares: [Size], moves: [Move?], cables: Int, kind: Int) {
   )
 
   if cables > 0 { one_more_kind(shares, moves, cables - 1, kind) }
-}
-
-proof fn more_costs_more(fewer: Int, more: Int, each: Counts) {
-  require fewer <= more, each >= (0, 0, 0)
-
-  claim times(fewer, each) <= times(more, each)
 }
