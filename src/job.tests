@@ -262,7 +262,7 @@ test "a later cable's supports are checked too, even if the job lists none" {
     == `cable C2: no support is named "jack"`
 }
 
-test "a job that lists supports is accepted if any one cable has clamp_supports, and only then" {
+test "a job with supports is accepted if any one cable has clamp_supports, and only then" {
   sample = read(one_cable)
   all_rigid: List<Text>? = ["rigid", "rigid"]
   lists = [each(none, all_rigid), each(none, all_rigid), each(none, all_rigid)]
