@@ -78,17 +78,28 @@ test "a job that lists no dampers says so" with scenarios {
   })
 }
 
-test "a refused job prints its reason, and no report" with scenarios {
+fn expect_refusal(source: Str, reason: Str) {
   with_tool(() => {
-    expect run_command("-", input: changed(`"modes"`, `"time_step_s": 0.011, "modes"`))
-      == CommandResult {
-        exit_code: 2,
-        stderr: "dampers: cable C1: a time step of 0.011 s is too long for 3125 kN, "
-          + "in stage \"during\": use 0.01 s or less\n",
-      }
+    expect run_command("-", input: source)
+      == CommandResult { exit_code: 2, stderr: "dampers: {reason}\n" }
+  })
+}
 
-    expect run_command("-", input: changed(`"modes": 2,`, ""))
-      == CommandResult { exit_code: 2, stderr: "dampers: \"modes\": is needed\n" }
+test "a refused job prints its reason, and no report" with scenarios {
+  (source, reason) = each(
+    (
+      changed(`"modes"`, `"time_step_s": 0.011, "modes"`),
+      `cable C1: a time step of 0.011 s is too long for 3125 kN, in stage "during": `
+        + "use 0.01 s or less",
+    ),
+    (changed(`"modes": 2,`, ""), `"modes": is needed`),
+  )
+
+  expect_refusal(source, reason)
+}
+
+test "a missing file or argument is refused" with scenarios {
+  with_tool(() => {
     expect run_command("x")
       == CommandResult { exit_code: 2, stderr: "dampers: \"x\": no such file or folder\n" }
     expect run_command("").exit_code == 2
@@ -111,6 +122,14 @@ test "a time step or a clamp that's right at its limit is simulated" with scenar
   })
 }
 
+test "a reader that goes away ends the tool with 141" with scenarios {
+  with_tool(() => {
+    process = start_command("job.json")
+    process.close_output()
+    expect process.wait_for_exit(1m) == 141
+  })
+}
+
 // The owner's jobs and their reports. The figures are the exact cable's, which 400 segments match
 // to the last digit.
 const cases = embed "../test/cases/"
@@ -120,19 +139,39 @@ fn case_file(name: Str) -> Text {
   contents.utf8_lossy()
 }
 
-test "the owner's jobs with supports and ratings get the owner's reports" with scenarios {
-  (name, command, exit_code) = each(
-    ("soft_tripod", "- --all", 0),
-    ("tied_supports", "- --all", 0),
-    ("rated_damper", "- --all", 0),
-    ("every_fault", "- --all", 1),
-    ("short_stock", "-", 1),
-  )
-
+fn expect_report(name: Str, exit_code: u8, options: Str = "") {
   with_tool(() => {
-    expect run_command(command, input: case_file("{name}.json"))
+    expect run_command("- {options}", input: case_file("{name}.json"))
       == CommandResult { exit_code, stdout: case_file("{name}.out") }
   })
+}
+
+test "a damper and its support are chosen together, within their ratings" with scenarios {
+  expect_report(each("soft_tripod", "tied_supports", "rated_damper"), 0, "--all")
+}
+
+// S9's tension is exactly five times its weight, and no cable uses the tripod.
+test "a tiny requirement gets the best damper that's left, beside an ordinary one" with scenarios {
+  expect_report("tiny_requirement", 0)
+}
+
+test "the report says why a cable gets no damper" with scenarios {
+  (name, options) = each(("every_fault", "--all"), ("short_stock", ""), ("fitted_too_weak", ""))
+  expect_report(name, 1, options)
+}
+
+// In kept_despite_gains, swapping the two kinds would give both cables far more to spare.
+test "a fitted damper that passes is kept, if moving it would serve no more" with scenarios {
+  expect_report(each("kept", "kept_on_tripod", "kept_despite_gains"), 0)
+  expect_report("kept_last_one", 1)
+}
+
+test "a fitted damper that's moved gets a line that says why" with scenarios {
+  expect_report("fitted_passed_on", 0, "--all")
+}
+
+test "a cable is stripped of its damper only if that serves one more" with scenarios {
+  expect_report(each("left_up", "clamp_moved", "stripped"), 1)
 }
 
 test "a job with a mistake in its supports is refused, with no report" with scenarios {
@@ -147,25 +186,14 @@ test "a job with a mistake in its supports is refused, with no report" with scen
     (`["tripod"]`, `["\u001b[2J\n"]`, `cable S6: no support is named "\x1b[2J\x0a"`),
   )
 
-  with_tool(() => {
-    expect run_command("-", input: case_file("soft_tripod.json").replace(from, to))
-      == CommandResult { exit_code: 2, stderr: "dampers: {reason}\n" }
-  })
+  expect_refusal(case_file("soft_tripod.json").replace(from, to), reason)
 }
 
-test "the owner's jobs with dampers fitted get the owner's reports" with scenarios {
-  (name, command, exit_code) = each(
-    ("kept", "-", 0),
-    ("kept_on_tripod", "-", 0),
-    ("kept_last_one", "-", 1),
-    ("fitted_passed_on", "- --all", 0),
-    ("fitted_too_weak", "-", 1),
+test "a job that lists a tripod but puts no clamp on it is refused" with scenarios {
+  expect_refusal(
+    case_file("forgotten_tripod.json"),
+    "supports are listed, but no cable has clamp_supports to say where they stand",
   )
-
-  with_tool(() => {
-    expect run_command(command, input: case_file("{name}.json"))
-      == CommandResult { exit_code, stdout: case_file("{name}.out") }
-  })
 }
 
 test "a job with a mistake in what's fitted is refused, with no report" with scenarios {
@@ -179,67 +207,21 @@ test "a job with a mistake in what's fitted is refused, with no report" with sce
     ("fitted_over_stock", "damper VD-90: it's fitted on 2 cables, but its stock is 1"),
   )
 
-  with_tool(() => {
-    expect run_command("-", input: case_file("{name}.json"))
-      == CommandResult { exit_code: 2, stderr: "dampers: {reason}\n" }
-  })
-}
-
-fn expect_refusal(name: Str, reason: Str) {
-  with_tool(() => {
-    expect run_command("-", input: case_file("{name}.json"))
-      == CommandResult { exit_code: 2, stderr: "dampers: {reason}\n" }
-  })
-}
-
-test "a job that lists a tripod but puts no clamp on it is refused" with scenarios {
-  expect_refusal(
-    "forgotten_tripod",
-    "supports are listed, but no cable has clamp_supports to say where they stand",
-  )
+  expect_refusal(case_file("{name}.json"), reason)
 }
 
 test "a job with a cable that's slack at one stage is refused" with scenarios {
   expect_refusal(
-    "slack_stage",
+    case_file("slack_stage.json"),
     `cable S6: it's slack at 340 kN, in stage "slackened": `
       + "that's under 5 times its weight of about 68.1206 kN",
   )
 }
 
-fn expect_report(name: Str, exit_code: u8) {
-  with_tool(() => {
-    expect run_command("-", input: case_file("{name}.json"))
-      == CommandResult { exit_code, stdout: case_file("{name}.out") }
-  })
-}
-
-test "a cable is stripped of its damper only if that serves one more" with scenarios {
-  expect_report(each("left_up", "clamp_moved", "stripped"), 1)
-}
-
-// S9's tension is exactly five times its weight, and no cable uses the tripod.
-test "a tiny requirement gets the best damper that's left, beside an ordinary one" with scenarios {
-  expect_report("tiny_requirement", 0)
-}
-
 test "a chain that's too fine for any time step isn't told to use one" with scenarios {
   expect_refusal(
-    "no_step",
+    case_file("no_step.json"),
     `cable S6: a time step of 1 s is too long for 4300 kN, in stage "S7 removed": `
       + "no time step is short enough",
   )
-}
-
-// Swapping the two kinds would give both cables far more to spare.
-test "a damper that passes isn't moved for two cables' gains together" with scenarios {
-  expect_report("kept_despite_gains", 0)
-}
-
-test "a reader that goes away ends the tool with 141" with scenarios {
-  with_tool(() => {
-    process = start_command("job.json")
-    process.close_output()
-    expect process.wait_for_exit(1m) == 141
-  })
 }
