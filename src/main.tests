@@ -156,8 +156,8 @@ test "a tiny requirement gets the best damper that's left, beside an ordinary on
 }
 
 test "the report says why a cable gets no damper" with scenarios {
-  (name, options) = each(("every_fault", "--all"), ("short_stock", ""), ("fitted_too_weak", ""))
-  expect_report(name, 1, options)
+  expect_report("every_fault", 1, "--all")
+  expect_report(each("short_stock", "fitted_too_weak", "empty_shelf", "no_dampers"), 1)
 }
 
 // In kept_despite_gains, swapping the two kinds would give both cables far more to spare.
@@ -167,11 +167,16 @@ test "a fitted damper that passes is kept, if moving it would serve no more" wit
 }
 
 test "a fitted damper that's moved gets a line that says why" with scenarios {
-  expect_report("fitted_passed_on", 0, "--all")
+  expect_report(each("fitted_passed_on", "fitted_over_rating"), 0, "--all")
+  expect_report("fitted_needed_elsewhere", 0)
 }
 
 test "a cable is stripped of its damper only if that serves one more" with scenarios {
   expect_report(each("left_up", "clamp_moved", "stripped"), 1)
+}
+
+test "the first twin gets the last damper, though the other's fitted one fails" with scenarios {
+  expect_report("twins", 1)
 }
 
 test "a job with a mistake in its supports is refused, with no report" with scenarios {
@@ -223,5 +228,26 @@ test "a chain that's too fine for any time step isn't told to use one" with scen
     case_file("no_step.json"),
     `cable S6: a time step of 1 s is too long for 4300 kN, in stage "S7 removed": `
       + "no time step is short enough",
+  )
+}
+
+test "a job with too few segments is told how many to use" with scenarios {
+  expect_refusal(case_file("few_segments.json"), "59 segments are too few for mode 3: use 60")
+}
+
+// The job also lists a tripod that no cable stands on.
+test "a time step that's too long is reported before a slack cable" with scenarios {
+  expect_refusal(
+    case_file("slack_with_long_step.json"),
+    `cable S6: a time step of 0.005 s is too long for 4300 kN, in stage "S7 removed": `
+      + "use 0.00425 s or less",
+  )
+}
+
+test "any cable's far clamp is reported before a misspelled fitted damper" with scenarios {
+  expect_refusal(
+    case_file("far_clamp_and_misspelled.json"),
+    "cable S8: a clamp at 15 m is too far from the anchor to measure mode 3: "
+      + "keep within 14.1 m, or test fewer modes",
   )
 }

@@ -1,0 +1,30 @@
+{
+  "stages": ["S7 removed"],
+  "modes": 1,
+  "segments": 400,
+  "dampers": [
+    {"name": "VD-20", "coefficient_kn_s_per_m": 20, "stroke_mm": 60, "stock": 1},
+    {"name": "VD-40", "coefficient_kn_s_per_m": 40, "stroke_mm": 60, "stock": 1}
+  ],
+  "cables": [
+    {
+      "name": "S6 south",
+      "length_m": 112,
+      "mass_kg_per_m": 62,
+      "tensions_kn": [4300],
+      "clamp_positions_m": [3.6],
+      "amplitude_mm": 100,
+      "required_damping_percent": 0.6
+    },
+    {
+      "name": "S6 north",
+      "length_m": 112,
+      "mass_kg_per_m": 62,
+      "tensions_kn": [4300],
+      "clamp_positions_m": [3.6],
+      "amplitude_mm": 100,
+      "required_damping_percent": 0.6,
+      "fitted": {"damper": "VD-20", "clamp_position_m": 3.6}
+    }
+  ]
+}
