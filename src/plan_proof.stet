@@ -128,9 +128,9 @@ proof fn counts_left_out(
   require could_be_fitted(kinds, job, advice), follows(outcome, job, advice)
   require 0 <= cables <= kinds.size
 
-  claim drawbacks(kinds, job, advice, cables).0
+  claim drawbacks(kinds, job, advice, cables).left_out
     == cables - kinds[..cables].count(given => given is not none)
-  claim drawbacks(outcome, job, advice, cables).0
+  claim drawbacks(outcome, job, advice, cables).left_out
     == cables - advice[..cables].count(each => each.recommended is not none)
 
   if cables > 0 { counts_left_out(kinds, outcome, job, advice, cables - 1) }

@@ -76,16 +76,20 @@ pub spec fn is_best(outcome: [Size?], job: Job, advice: [Advice]) -> Bool {
 // keeping their damper, and those that are stripped.
 spec fn drawbacks(outcome: [Size?], job: Job, advice: [Advice], cables: Int) -> Counts {
   last = cables - 1
-  if not 0 <= last < min(job.cables.size, min(outcome.size, advice.size)) { return (0, 0, 0) }
+  if not 0 <= last < min(job.cables.size, min(outcome.size, advice.size)) { return Counts {} }
   before = drawbacks(outcome, job, advice, last)
   own = drawbacks_on(job, job.cables[last], advice[last].trials, outcome[last])
-  (before.0 + own.0, before.1 + own.1, before.2 + own.2)
+  Counts {
+    left_out: before.left_out + own.left_out,
+    trips: before.trips + own.trips,
+    stripped: before.stripped + own.stripped,
+  }
 }
 
 spec fn drawbacks_on(job: Job, cable: Cable, trials: [Trial], given: Size?) -> Counts {
-  kind = given else return (1, 0, Int(cable.fitted is not none))
-  if not has_passing(job, cable, trials, kind) { return (1, 0, 0) }
-  (0, Int(not can_keep(job, cable, trials, kind)), 0)
+  kind = given else return Counts { left_out: 1, stripped: Int(cable.fitted is not none) }
+  if not has_passing(job, cable, trials, kind) { return Counts { left_out: 1 } }
+  Counts { trips: Int(not can_keep(job, cable, trials, kind)) }
 }
 
 spec fn can_keep(job: Job, cable: Cable, trials: [Trial], kind: Size) -> Bool {

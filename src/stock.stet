@@ -49,20 +49,22 @@ pub spec fn has_offer(offers: Offers, kind: Int) -> Bool {
   0 <= kind < offers.size and offers[kind] is not none
 }
 
-// The first three fields of a cost: the cables left out, the trips and the cables stripped.
-pub type Counts = (Int, Int, Int)
+// The part of a cost that the claims are about. Counts are compared in the same order as costs.
+pub spec data Counts { left_out: Int = 0, trips: Int = 0, stripped: Int = 0 }
+
+pub Counts is Ordered
 
 pub spec fn counts_of(offers: Offers, kind: Int) -> Counts {
   if 0 <= kind < offers.size and offers[kind] is some(cost) {
-    (cost.left_out, cost.trips, cost.stripped)
+    Counts { left_out: cost.left_out, trips: cost.trips, stripped: cost.stripped }
   } else {
-    (0, 0, 0)
+    Counts {}
   }
 }
 
 // Adds up the counts of the first `cables` cables.
 pub spec fn total(shares: [Size], offers: [Offers], cables: Int) -> Counts {
-  if cables <= 0 or cables > shares.size or cables > offers.size { return (0, 0, 0) }
+  if cables <= 0 or cables > shares.size or cables > offers.size { return Counts {} }
   added(total(shares, offers, cables - 1), counts_of(offers[cables - 1], shares[cables - 1]))
 }
 
@@ -122,7 +124,7 @@ fn cheapest_moves(shares: [Size], offers: [Offers], kinds: Size) -> List<Move?> 
   require shares.size == offers.size
 
   claim result.size == kinds and are_offered(result, offers)
-  claim every kind in 0..kinds { price(result, kind) >= (0, 0, 0) }
+  claim every kind in 0..kinds { price(result, kind) >= Counts {} }
   claim every cable, given in shares { is_settled(given, offers[cable], result) }
 
   var moves = List<Move?>()

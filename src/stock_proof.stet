@@ -16,18 +16,27 @@ spec fn priced(kind: Int, offers: Offers, moves: [Move?]) -> Counts {
 
 spec fn price(moves: [Move?], kind: Int) -> Counts {
   if 0 <= kind < moves.size and moves[kind] is some(move) {
-    (-move.cost.left_out, -move.cost.trips, -move.cost.stripped)
+    Counts { left_out: -move.cost.left_out, trips: -move.cost.trips, stripped: -move.cost.stripped }
   } else {
-    (0, 0, 0)
+    Counts {}
   }
 }
 
-spec fn added(a: Counts, b: Counts) -> Counts { (a.0 + b.0, a.1 + b.1, a.2 + b.2) }
-spec fn times(count: Int, a: Counts) -> Counts { (count * a.0, count * a.1, count * a.2) }
+spec fn added(a: Counts, b: Counts) -> Counts {
+  Counts {
+    left_out: a.left_out + b.left_out,
+    trips: a.trips + b.trips,
+    stripped: a.stripped + b.stripped,
+  }
+}
+
+spec fn times(count: Int, a: Counts) -> Counts {
+  Counts { left_out: count * a.left_out, trips: count * a.trips, stripped: count * a.stripped }
+}
 
 // Adds up the prices of what the first cables have, leaving out the kinds from `limit` on.
 spec fn paid(shares: [Size], moves: [Move?], cables: Int, limit: Int) -> Counts {
-  if cables <= 0 or cables > shares.size { return (0, 0, 0) }
+  if cables <= 0 or cables > shares.size { return Counts {} }
   before = paid(shares, moves, cables - 1, limit)
   if shares[cables - 1] < limit { added(before, price(moves, shares[cables - 1])) } else { before }
 }
@@ -41,7 +50,7 @@ proof fn none_does_better(
 ) {
   require is_allowed(other, offers, stock), shares.size == offers.size, moves.size == stock.size
   require every cable, given in shares { is_settled(given, offers[cable], moves) }
-  require every kind in 0..moves.size { price(moves, kind) >= (0, 0, 0) }
+  require every kind in 0..moves.size { price(moves, kind) >= Counts {} }
   require every kind, found in moves {
     found is none or shares.count(given => given == kind) >= stock[kind]
   }
@@ -74,7 +83,7 @@ proof fn is_cheapest_with_prices(
 
 proof fn pays_no_more(other: [Size], shares: [Size], moves: [Move?], limit: Int) {
   require 0 <= limit <= moves.size
-  require every kind in 0..moves.size { price(moves, kind) >= (0, 0, 0) }
+  require every kind in 0..moves.size { price(moves, kind) >= Counts {} }
   require every kind, found in moves {
     found is none or other.count(given => given == kind) <= shares.count(given => given == kind)
   }
