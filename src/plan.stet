@@ -2,8 +2,9 @@
 part plan_spec, plan_proof
 
 import big
+import ./cost as costs { Cost, Counts }
 import ./job { Cable, Job }
-import ./stock { Cost, Counts, Offers }
+import ./stock { Offers }
 import ./trial { Trial, run_all, simulate_mode, try_everything }
 
 // All that was tried on one cable, and what to fit, if anything will do and is in stock. It's kept
@@ -85,46 +86,48 @@ pub fn make(job: Job) -> List<Advice> {
   }
 
   trials = job.cables.map(cable => run_all(job, cable))
-  in_stock = job.dampers.map(damper => damper.stock) + [job.cables.size]
+  in_stock = job.dampers.map(damper => damper.stock)
   var offers =
     List.filled_by(job.cables.size, index => offers_for(job, job.cables[index], trials[index]))
   if job.cables.any(cable => cable.fitted is not none) {
-    offers = with_ties_broken(offers, in_stock, nothing: job.dampers.size)
+    offers = with_ties_broken(offers, in_stock)
   }
 
-  shares = stock.share_out(offers, in_stock, nothing: job.dampers.size)
+  shares = stock.share_out(offers, in_stock)
   plan = List.filled_by(
     job.cables.size,
     index => advise(job, job.cables[index], trials[index], shares[index]),
   )
 
-  spec outcome = shares.map(kind => damper_of(job, kind))
-  prove follows(outcome, job, plan)
-  proof is_best_outcome(outcome, shares, offers, in_stock, job, plan)
+  prove follows(shares, job, plan)
+  proof is_best_outcome(shares, offers, in_stock, job, plan)
   prove every kinds: List<Size?> {
     if could_be_fitted(kinds, job, plan) {
       kinds.count(given => given is not none)
         <= plan.count(advice => advice.recommended is not none)
     }
   } by {
-    serves_most(kinds, outcome, job, plan)
+    serves_most(kinds, shares, job, plan)
   }
 
   plan
 }
 
-// A kind that doesn't pass is the cable's own, left up, or else stands for nothing.
-fn advise(job: Job, cable: Cable, trials: [Trial], kind: Size) -> Advice {
+// Turns what the sharing gave a cable into advice. It's recommended nothing if it goes without, or
+// if all that it was given is its own failing damper, to leave up.
+fn advise(job: Job, cable: Cable, trials: [Trial], given: Size?) -> Advice {
   claim identical(result.trials, trials)
   claim result.recommended?.placement.damper
-    == if has_passing(job, cable, trials, kind) { kind } else { none }
+    == if given is some(kind) and has_passing(job, cable, trials, kind) { given } else { none }
   claim if result.recommended is some(chosen) {
     chosen.meets_limits(job, cable) and any trial in trials { identical(trial, chosen) }
   }
 
-  chosen = choose(job, cable, trials, kind)
-    else return Advice { trials, recommended: none, is_kept: false }
-  Advice { trials, recommended: chosen, is_kept: chosen.placement.is_fitted(job, cable) }
+  if given is some(kind) and choose(job, cable, trials, kind) is some(chosen) {
+    Advice { trials, recommended: chosen, is_kept: chosen.placement.is_fitted(job, cable) }
+  } else {
+    Advice { trials, recommended: none, is_kept: false }
+  }
 }
 
 // Returns where this kind of damper would go: where it's fitted, if it passes there, or else where
@@ -151,12 +154,13 @@ pub fn best_passing(job: Job, cable: Cable, trials: [Trial], kind: Size) -> Tria
     .max_by(trial => trial.least_damping_percent())
 }
 
-// Returns an offer for each kind of damper, and then one for having nothing on the cable.
 fn offers_for(job: Job, cable: Cable, trials: [Trial]) -> Offers {
   claim are_true_offers(result, job, cable, trials)
 
-  List.filled_by(job.dampers.size, kind => offer_for(job, cable, trials, kind))
-    + [Cost { left_out: 1, stripped: Int(cable.fitted is not none) }]
+  Offers {
+    by_kind: List.filled_by(job.dampers.size, kind => offer_for(job, cable, trials, kind)),
+    going_without: Cost { left_out: 1, stripped: Int(cable.fitted is not none) },
+  }
 }
 
 // A damper that passes costs a trip, unless it's kept, and the share of its damping that the cable
@@ -182,18 +186,22 @@ fn in_whole_units(share: F64) -> i128 {
 // Twin cables make plans tie. The search would settle that for a twin whose fitted damper fails,
 // even if it's in no danger of being stripped. So a tie goes to the plan that's most like the one
 // that would be made if stripping cost nothing.
-fn with_ties_broken(offers: [Offers], in_stock: [Size], nothing: Size) -> List<Offers> {
-  claim result.size == offers.size and every cable, row in result {
-    row.size == offers[cable].size and every kind in 0..row.size {
-      stock.has_offer(row, kind) == stock.has_offer(offers[cable], kind)
-        and stock.counts_of(row, kind) == stock.counts_of(offers[cable], kind)
+fn with_ties_broken(offers: [Offers], in_stock: [Size]) -> List<Offers> {
+  claim result.size == offers.size and every cable, own in result {
+    own.by_kind.size == offers[cable].by_kind.size and every given: Size? {
+      own.has(given) == offers[cable].has(given)
+        and own.counts(given) == offers[cable].counts(given)
     }
   }
 
-  regardless = offers.map(row => row.map(offer => offer.map(cost => Cost { ..cost, stripped: 0 })))
-  usual = stock.share_out(regardless, in_stock, nothing)
-  List.filled_by(offers.size, cable => List.filled_by(in_stock.size, kind => {
-    cost = try offers[cable][kind]
-    Cost { ..cost, tie_break: Int(cost.left_out == 0 and kind != usual[cable]) }
-  }))
+  regardless =
+    offers.map(own => Offers { ..own, going_without: Cost { ..own.going_without, stripped: 0 } })
+  usual = stock.share_out(regardless, in_stock)
+  List.filled_by(offers.size, cable => Offers {
+    ..offers[cable],
+    by_kind: List.filled_by(offers[cable].by_kind.size, kind => {
+      cost = try offers[cable].by_kind[kind]
+      Cost { ..cost, tie_break: Int(cost.left_out == 0 and kind != usual[cable]) }
+    }),
+  })
 }

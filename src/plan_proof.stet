@@ -4,107 +4,73 @@ part of plan
 
 // The offers are the cable's possible outcomes, each at the cost of its drawbacks.
 spec fn are_true_offers(offers: Offers, job: Job, cable: Cable, trials: [Trial]) -> Bool {
-  offers.size == job.dampers.size + 1 and every kind in 0..offers.size {
-    stock.has_offer(offers, kind) == could_be_on(job, cable, trials, damper_of(job, kind))
-      and if stock.has_offer(offers, kind) {
-        stock.counts_of(offers, kind) == drawbacks_on(job, cable, trials, damper_of(job, kind))
+  offers.by_kind.size == job.dampers.size and every given: Size? {
+    offers.has(given) == could_be_on(job, cable, trials, given)
+      and if offers.has(given) {
+        offers.counts(given) == drawbacks_on(job, cable, trials, given)
       }
   }
-}
-
-spec fn damper_of(job: Job, kind: Int) -> Size? {
-  if 0 <= kind < job.dampers.size { Size(kind) } else { none }
 }
 
 spec fn is_true_problem(offers: [Offers], in_stock: [Size], job: Job, advice: [Advice]) -> Bool {
   offers.size == job.cables.size
     and advice.size == job.cables.size
-    and in_stock.size == job.dampers.size + 1
-    and in_stock[job.dampers.size] == job.cables.size
+    and in_stock.size == job.dampers.size
     and (every kind, damper in job.dampers { in_stock[kind] == damper.stock })
     and every index, cable in job.cables {
       are_true_offers(offers[index], job, cable, advice[index].trials)
     }
 }
 
-spec fn is_same(shares: [Size], outcome: [Size?], job: Job) -> Bool {
-  shares.size == outcome.size and every index, kind in shares {
-    kind <= job.dampers.size and outcome[index] == damper_of(job, kind)
-  }
-}
-
 proof fn is_a_sharing(
-  shares: [Size],
   outcome: [Size?],
   offers: [Offers],
   in_stock: [Size],
   job: Job,
   advice: [Advice],
 ) {
-  require is_true_problem(offers, in_stock, job, advice), is_same(shares, outcome, job)
+  require is_true_problem(offers, in_stock, job, advice)
 
-  claim stock.is_allowed(shares, offers, in_stock) == is_possible(outcome, job, advice)
+  claim stock.is_allowed(outcome, offers, in_stock) == is_possible(outcome, job, advice)
   claim if is_possible(outcome, job, advice) {
-    stock.total(shares, offers, offers.size) == drawbacks(outcome, job, advice, outcome.size)
+    stock.total(outcome, offers, offers.size) == drawbacks(outcome, job, advice, outcome.size)
   }
 
-  if is_possible(outcome, job, advice) {
-    adds_up(shares, outcome, offers, job, advice, offers.size)
-  }
+  if is_possible(outcome, job, advice) { adds_up(outcome, offers, job, advice, offers.size) }
 }
 
-proof fn adds_up(
-  shares: [Size],
-  outcome: [Size?],
-  offers: [Offers],
-  job: Job,
-  advice: [Advice],
-  cables: Int,
-) {
-  require 0 <= cables <= job.cables.size, shares.size == job.cables.size
-  require outcome.size == shares.size, offers.size == shares.size, advice.size == shares.size
+proof fn adds_up(outcome: [Size?], offers: [Offers], job: Job, advice: [Advice], cables: Int) {
+  require 0 <= cables <= job.cables.size, outcome.size == job.cables.size
+  require offers.size == outcome.size, advice.size == outcome.size
   require every index, cable in job.cables {
-    stock.counts_of(offers[index], shares[index])
+    offers[index].counts(outcome[index])
       == drawbacks_on(job, cable, advice[index].trials, outcome[index])
   }
 
-  claim stock.total(shares, offers, cables) == drawbacks(outcome, job, advice, cables)
+  claim stock.total(outcome, offers, cables) == drawbacks(outcome, job, advice, cables)
 
-  if cables > 0 { adds_up(shares, outcome, offers, job, advice, cables - 1) }
+  if cables > 0 { adds_up(outcome, offers, job, advice, cables - 1) }
 }
 
 proof fn is_best_outcome(
   outcome: List<Size?>,
-  shares: [Size],
   offers: [Offers],
   in_stock: [Size],
   job: Job,
   advice: [Advice],
 ) {
-  require is_true_problem(offers, in_stock, job, advice), is_same(shares, outcome, job)
-  require stock.is_allowed(shares, offers, in_stock)
-  require every other: List<Size> {
-    if stock.is_allowed(other, offers, in_stock) {
-      stock.total(shares, offers, offers.size) <= stock.total(other, offers, offers.size)
-    }
-  }
+  require is_true_problem(offers, in_stock, job, advice)
+  require stock.is_cheapest(outcome, offers, in_stock)
 
   claim is_best(outcome, job, advice)
 
-  is_a_sharing(shares, outcome, offers, in_stock, job, advice)
+  is_a_sharing(outcome, offers, in_stock, job, advice)
   prove every other: List<Size?> {
     if is_possible(other, job, advice) {
       drawbacks(outcome, job, advice, outcome.size) <= drawbacks(other, job, advice, other.size)
     }
   } by {
-    is_a_sharing(
-      other.map(given => given else job.dampers.size),
-      other,
-      offers,
-      in_stock,
-      job,
-      advice,
-    )
+    is_a_sharing(other, offers, in_stock, job, advice)
   }
 }
 

@@ -1,232 +1,58 @@
-// Shares out the dampers in stock among the cables. Giving each cable its favorite in turn could
-// use up the only kind that suits a later one. So the sharing is improved one damper at a time, by
-// the series of swaps that saves the most. This is the method of successive shortest paths.
+// Shares out the dampers in stock among the cables. Each cable gets a kind of damper, or none.
 part stock_proof
 
-// The drawbacks of what a cable gets, or their total for several cables. Costs are compared a field
-// at a time, so the least difference in one outweighs any in those after it.
-pub data Cost {
-  left_out: Int = 0,       // Cables that are recommended nothing.
-  trips: Int = 0,          // Recommended dampers that aren't kept.
-  stripped: Int = 0,       // Cables that are left out, and lose the damper that they had.
-  needed_share: i128 = 0,  // Required damping over damping given, in units of 2^-96.
-  tie_break: Int = 0,
+import ./cost as costs { Cost, Counts, added }
+import ./swaps
+
+// What each choice for one cable would cost.
+pub data Offers {
+  by_kind: List<Cost?>,  // It's none for a kind that the cable can't have.
+  going_without: Cost,
 }
 
-pub Cost is Ordered
+// Takes the offers for each cable and the stock of each kind, and returns what each cable gets, at
+// the least total cost.
+pub fn share_out(offers: [Offers], stock: [Size]) -> List<Size?> {
+  require offers.all(own => own.by_kind.size == stock.size)
 
-fn Cost.plus(self, other: Cost) -> Cost {
-  Cost {
-    left_out: @left_out + other.left_out,
-    trips: @trips + other.trips,
-    stripped: @stripped + other.stripped,
-    needed_share: @needed_share + other.needed_share,
-    tie_break: @tie_break + other.tie_break,
+  claim is_cheapest(result, offers, stock)
+
+  // The search only deals in kinds, so it takes going without as one more, which never runs out.
+  rows = offers.map(own => own.by_kind + [own.going_without])
+  supply = stock + [offers.size]
+  kinds = swaps.cheapest_sharing(rows, supply, start: stock.size)
+  shares = kinds.map(kind => if kind < stock.size { kind } else { none })
+  proof search_is_right(kinds, shares, rows, supply, offers, stock)
+  shares
+}
+
+pub spec fn is_cheapest(shares: [Size?], offers: [Offers], stock: [Size]) -> Bool {
+  is_allowed(shares, offers, stock) and every other: List<Size?> {
+    if is_allowed(other, offers, stock) {
+      total(shares, offers, offers.size) <= total(other, offers, offers.size)
+    }
   }
 }
 
-fn Cost.minus(self, other: Cost) -> Cost {
-  Cost {
-    left_out: @left_out - other.left_out,
-    trips: @trips - other.trips,
-    stripped: @stripped - other.stripped,
-    needed_share: @needed_share - other.needed_share,
-    tie_break: @tie_break - other.tie_break,
-  }
-}
-
-// What each kind would cost on a cable, or none if the cable can't have it.
-pub type Offers = List<Cost?>
-
-// Each cable has a kind that it was offered, and no kind's stock is overdrawn.
-pub spec fn is_allowed(shares: [Size], offers: [Offers], stock: [Size]) -> Bool {
+// Each cable has something that it was offered, and no kind's stock is overdrawn.
+pub spec fn is_allowed(shares: [Size?], offers: [Offers], stock: [Size]) -> Bool {
   shares.size == offers.size
-    and (every cable, kind in shares { has_offer(offers[cable], kind) })
+    and (every cable, given in shares { offers[cable].has(given) })
     and (every kind in 0..stock.size { shares.count(given => given == kind) <= stock[kind] })
 }
 
-pub spec fn has_offer(offers: Offers, kind: Int) -> Bool {
-  0 <= kind < offers.size and offers[kind] is not none
-}
-
-// The part of a cost that the claims are about. Counts are compared in the same order as costs.
-pub spec data Counts { left_out: Int = 0, trips: Int = 0, stripped: Int = 0 }
-
-pub Counts is Ordered
-
-pub spec fn counts_of(offers: Offers, kind: Int) -> Counts {
-  if 0 <= kind < offers.size and offers[kind] is some(cost) {
-    Counts { left_out: cost.left_out, trips: cost.trips, stripped: cost.stripped }
-  } else {
-    Counts {}
-  }
-}
-
 // Adds up the counts of the first `cables` cables.
-pub spec fn total(shares: [Size], offers: [Offers], cables: Int) -> Counts {
+pub spec fn total(shares: [Size?], offers: [Offers], cables: Int) -> Counts {
   if cables <= 0 or cables > shares.size or cables > offers.size { return Counts {} }
-  added(total(shares, offers, cables - 1), counts_of(offers[cables - 1], shares[cables - 1]))
+  added(total(shares, offers, cables - 1), offers[cables - 1].counts(shares[cables - 1]))
 }
 
-// Takes the offers for each cable and the stock of each kind, and returns the kind that each cable
-// gets, at the least total cost. `nothing` is the kind that stands for going without, which every
-// cable can have.
-pub fn share_out(offers: [Offers], stock: [Size], nothing: Size) -> List<Size> {
-  require nothing < stock.size, stock[nothing] >= offers.size
-  require offers.all(row => row.size == stock.size and row[nothing] is not none)
-
-  claim is_allowed(result, offers, stock)
-  claim every other: List<Size> {
-    if is_allowed(other, offers, stock) {
-      total(result, offers, offers.size) <= total(other, offers, offers.size)
-    }
-  }
-
-  var shares = List.filled(offers.size, nothing)
-  loop {
-    invariant is_allowed(shares, offers, stock)
-
-    moves = cheapest_moves(shares, offers, stock.size)
-    kind = cheapest_in_stock(moves, shares, stock) else {
-      prove every other: List<Size> {
-        if is_allowed(other, offers, stock) {
-          total(shares, offers, offers.size) <= total(other, offers, offers.size)
-        }
-      } by {
-        none_does_better(other, shares, moves, offers, stock)
-      }
-
-      return shares
-    }
-
-    hand_out(edit shares, kind, moves)
-  }
+pub spec fn Offers.has(self, given: Size?) -> Bool {
+  kind = given else return true
+  kind < @by_kind.size and @by_kind[kind] is not none
 }
 
-// The first step of a series that lowers the total: `cable` takes a damper of some kind, and passes
-// on the one that it had. `cost` is what the whole series adds to the total.
-data Move { cable: Size, cost: Cost }
-
-// A damper that has no use stays on the shelf, which changes nothing.
-fn cost_of(found: Move?) -> Cost { found?.cost else Cost {} }
-
-spec fn are_offered(moves: [Move?], offers: [Offers]) -> Bool {
-  every kind, found in moves {
-    if found is some(move) {
-      move.cable < offers.size and has_offer(offers[move.cable], kind)
-    }
-  }
-}
-
-// Returns the best use for one more damper of each kind, or none if it would save nothing. This is
-// Bellman and Ford's search.
-fn cheapest_moves(shares: [Size], offers: [Offers], kinds: Size) -> List<Move?> {
-  require shares.size == offers.size
-
-  claim result.size == kinds and are_offered(result, offers)
-  claim every kind in 0..kinds { price(result, kind) >= Counts {} }
-  claim every cable, given in shares { is_settled(given, offers[cable], result) }
-
-  var moves = List<Move?>()
-  moves.grow_to(kinds, none)
-
-  // A cable only needs another turn once a better use has been found for the kind that it has.
-  var improved_in_pass = List.filled(kinds, 0), pass = 0
-  loop {
-    invariant every last in improved_in_pass { last <= pass }
-
-    pass += 1
-    for cable, given in shares {
-      invariant every each, own in shares {
-        if own >= kinds {
-          each >= cable
-        } else {
-          improved_in_pass[own] >= (if each < cable { pass } else { pass - 1 })
-            or is_settled(own, offers[each], moves)
-        }
-      }
-
-      if improved_in_pass[given] < pass - 1 { continue }
-      held = offers[cable][given] else panic("a cable only has what it was offered")
-      release = cost_of(moves[given]).minus(held)
-      spec moves_before = moves
-      spec improved_before = improved_in_pass
-      for kind, offer in offers[cable] {
-        invariant identical(moves[given], moves_before[given])
-        invariant every each in 0..kinds {
-          price(moves, each) >= price(moves_before, each)
-            and (improved_in_pass[each] == pass
-              or (improved_in_pass[each] == improved_before[each]
-                and price(moves, each) == price(moves_before, each)))
-        }
-
-        invariant every each in 0..kind {
-          if has_offer(offers[cable], each) {
-            priced(given, offers[cable], moves) <= priced(each, offers[cable], moves)
-          }
-        }
-
-        cost = release.plus(offer else continue)
-        if cost_of(moves[kind]) <= cost { continue }
-        moves[kind] = Move { cable, cost }
-        improved_in_pass[kind] = pass
-      }
-    }
-
-    if not improved_in_pass.has(pass) { return moves }
-  }
-}
-
-// Of the kinds that have a use and are still on the shelf, returns the one whose use costs least.
-fn cheapest_in_stock(moves: [Move?], shares: [Size], stock: [Size]) -> Size? {
-  claim if result is some(kind) {
-    kind < stock.size and shares.count(given => given == kind) < stock[kind]
-  }
-
-  claim if result is none {
-    every kind, found in moves {
-      found is none or (kind < stock.size and shares.count(given => given == kind) >= stock[kind])
-    }
-  }
-
-  var best: Size? = none, least_cost = Cost {}
-  for kind, found in moves {
-    move = found else continue
-    if best is not none and least_cost <= move.cost { continue }
-    if shares.count(given => given == kind) < stock[kind] {
-      best = kind
-      least_cost = move.cost
-    }
-  }
-
-  best
-}
-
-// Takes one damper from the shelf, and makes the swaps. Each one frees the damper for the next, and
-// the last goes back on the shelf.
-fn hand_out(edit shares: [Size], taken: Size, moves: [Move?]) {
-  claim every kind: Size {
-    shares.count(given => given == kind)
-      <= (old shares).count(given => given == kind) + Int(kind == taken)
-  }
-
-  claim only_made(moves, old shares, shares)
-
-  var spare = taken
-  loop {
-    invariant every kind: Size {
-      shares.count(given => given == kind) + Int(kind == spare)
-        == (old shares).count(given => given == kind) + Int(kind == taken)
-    }
-
-    move = moves[spare] else return
-    spare = replace(edit shares[move.cable], spare)
-  }
-}
-
-// Any cable whose damper has changed got it by one of these moves.
-spec fn only_made(moves: [Move?], before: [Size], after: [Size]) -> Bool {
-  after.size == before.size and every cable, kind in after {
-    kind == before[cable] or (kind < moves.size and moves[kind]?.cable == cable)
-  }
+pub spec fn Offers.counts(self, given: Size?) -> Counts {
+  kind = given else return @going_without.counts()
+  if kind < @by_kind.size and @by_kind[kind] is some(cost) { cost.counts() } else { Counts {} }
 }

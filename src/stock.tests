@@ -6,12 +6,12 @@ type Shares = List<Int?>
 
 // Shares out the stock among cables that have nothing fitted.
 fn serve(needs: [Shares], stock: [Size]) -> List<Size?> {
-  offers = needs.map(row => {
-    row.map(need => need.map(needed_share => Cost { needed_share })) + [Cost { left_out: 1 }]
+  offers = needs.map(row => Offers {
+    by_kind: row.map(need => need.map(needed_share => Cost { needed_share })),
+    going_without: Cost { left_out: 1 },
   })
 
-  share_out(offers, stock + [needs.size], nothing: stock.size)
-    .map(kind => if kind < stock.size { kind } else { none })
+  share_out(offers, stock)
 }
 
 test "an easy cable gives up the kind that a hard one needs" {
@@ -25,11 +25,11 @@ test "an easy cable gives up the kind that a hard one needs" {
 }
 
 test "the rule refuses an overdrawn stock, a kind that wasn't offered and a missing cable" {
-  offered: Offers = [Cost {}, none, Cost { left_out: 1 }]
-  claim is_allowed([0, 2], [offered, offered], [1, 1, 2])
-  claim not is_allowed([0, 0], [offered, offered], [1, 1, 2])
-  claim not is_allowed([0, 1], [offered, offered], [1, 1, 2])
-  claim not is_allowed([0], [offered, offered], [1, 1, 2])
+  offered = Offers { by_kind: [Cost {}, none], going_without: Cost { left_out: 1 } }
+  claim is_allowed([0, none], [offered, offered], [1, 1])
+  claim not is_allowed([0, 0], [offered, offered], [1, 1])
+  claim not is_allowed([0, 1], [offered, offered], [1, 1])
+  claim not is_allowed([0], [offered, offered], [1, 1])
 }
 
 // Tries every way, and returns the fewest cables left out, and the least cost with that many.

@@ -1,110 +1,69 @@
-// Why no sharing does better, once each kind that has a use is out of stock. Take what one more of
-// a kind would save as its price. Each cable has the kind that's cheapest for it, price included.
-// And no other sharing pays more in prices, since every damper that has one is handed out already.
+// Why the search's answer is the cheapest sharing. Each sharing is one of the search's, at the same
+// cost.
 part of stock
 
-// No swap by this cable would find a better use for any kind.
-spec fn is_settled(given: Size, offers: Offers, moves: [Move?]) -> Bool {
-  every kind in 0..offers.size {
-    if has_offer(offers, kind) { priced(given, offers, moves) <= priced(kind, offers, moves) }
+spec fn is_same_problem(
+  rows: [swaps.Row],
+  supply: [Size],
+  offers: [Offers],
+  stock: [Size],
+) -> Bool {
+  supply == stock + [offers.size] and rows.size == offers.size and every cable, own in offers {
+    own.by_kind.size == stock.size and rows[cable] == own.by_kind + [own.going_without]
   }
 }
 
-spec fn priced(kind: Int, offers: Offers, moves: [Move?]) -> Counts {
-  added(counts_of(offers, kind), price(moves, kind))
-}
-
-spec fn price(moves: [Move?], kind: Int) -> Counts {
-  if 0 <= kind < moves.size and moves[kind] is some(move) {
-    Counts { left_out: -move.cost.left_out, trips: -move.cost.trips, stripped: -move.cost.stripped }
-  } else {
-    Counts {}
+spec fn is_same_sharing(kinds: [Size], shares: [Size?], stock: [Size]) -> Bool {
+  kinds.size == shares.size and every cable, kind in kinds {
+    kind <= stock.size and shares[cable] == if kind < stock.size { kind } else { none }
   }
 }
 
-spec fn added(a: Counts, b: Counts) -> Counts {
-  Counts {
-    left_out: a.left_out + b.left_out,
-    trips: a.trips + b.trips,
-    stripped: a.stripped + b.stripped,
-  }
-}
-
-spec fn times(count: Int, a: Counts) -> Counts {
-  Counts { left_out: count * a.left_out, trips: count * a.trips, stripped: count * a.stripped }
-}
-
-// Adds up the prices of what the first cables have, leaving out the kinds from `limit` on.
-spec fn paid(shares: [Size], moves: [Move?], cables: Int, limit: Int) -> Counts {
-  if cables <= 0 or cables > shares.size { return Counts {} }
-  before = paid(shares, moves, cables - 1, limit)
-  if shares[cables - 1] < limit { added(before, price(moves, shares[cables - 1])) } else { before }
-}
-
-proof fn none_does_better(
-  other: [Size],
-  shares: [Size],
-  moves: [Move?],
+proof fn search_is_right(
+  kinds: [Size],
+  shares: [Size?],
+  rows: [swaps.Row],
+  supply: [Size],
   offers: [Offers],
   stock: [Size],
 ) {
-  require is_allowed(other, offers, stock), shares.size == offers.size, moves.size == stock.size
-  require every cable, given in shares { is_settled(given, offers[cable], moves) }
-  require every kind in 0..moves.size { price(moves, kind) >= Counts {} }
-  require every kind, found in moves {
-    found is none or shares.count(given => given == kind) >= stock[kind]
+  require is_same_problem(rows, supply, offers, stock), is_same_sharing(kinds, shares, stock)
+  require swaps.is_allowed(kinds, rows, supply)
+  require every other: List<Size> {
+    if swaps.is_allowed(other, rows, supply) {
+      swaps.total(kinds, rows, rows.size) <= swaps.total(other, rows, rows.size)
+    }
   }
 
-  claim total(shares, offers, shares.size) <= total(other, offers, other.size)
+  claim is_cheapest(shares, offers, stock)
 
-  is_cheapest_with_prices(other, shares, moves, offers, shares.size)
-  pays_no_more(other, shares, moves, moves.size)
+  search_agrees(kinds, shares, rows, supply, offers, stock, offers.size)
+  prove every other: List<Size?> {
+    if is_allowed(other, offers, stock) {
+      total(shares, offers, offers.size) <= total(other, offers, offers.size)
+    }
+  } by {
+    spec other_kinds = other.map(given => given else stock.size)
+    search_agrees(other_kinds, other, rows, supply, offers, stock, offers.size)
+  }
 }
 
-proof fn is_cheapest_with_prices(
-  other: [Size],
-  shares: [Size],
-  moves: [Move?],
+proof fn search_agrees(
+  kinds: [Size],
+  shares: [Size?],
+  rows: [swaps.Row],
+  supply: [Size],
   offers: [Offers],
+  stock: [Size],
   cables: Int,
 ) {
-  require 0 <= cables <= offers.size, shares.size == offers.size, other.size == offers.size
-  require every cable, given in shares {
-    priced(given, offers[cable], moves) <= priced(other[cable], offers[cable], moves)
-  }
+  require is_same_problem(rows, supply, offers, stock), is_same_sharing(kinds, shares, stock)
+  require 0 <= cables <= offers.size, shares.size == offers.size
 
-  claim added(total(shares, offers, cables), paid(shares, moves, cables, moves.size))
-    <= added(total(other, offers, cables), paid(other, moves, cables, moves.size))
+  claim swaps.is_allowed(kinds, rows, supply) == is_allowed(shares, offers, stock)
+  claim swaps.total(kinds, rows, cables) == total(shares, offers, cables)
 
   if cables > 0 {
-    is_cheapest_with_prices(other, shares, moves, offers, cables - 1)
+    search_agrees(kinds, shares, rows, supply, offers, stock, cables - 1)
   }
-}
-
-proof fn pays_no_more(other: [Size], shares: [Size], moves: [Move?], limit: Int) {
-  require 0 <= limit <= moves.size
-  require every kind in 0..moves.size { price(moves, kind) >= Counts {} }
-  require every kind, found in moves {
-    found is none or other.count(given => given == kind) <= shares.count(given => given == kind)
-  }
-
-  claim paid(other, moves, other.size, limit) <= paid(shares, moves, shares.size, limit)
-
-  if limit > 0 {
-    kind = limit - 1
-    pays_no_more(other, shares, moves, kind)
-    one_more_kind(other, moves, other.size, kind)
-    one_more_kind(shares, moves, shares.size, kind)
-  }
-}
-
-proof fn one_more_kind(shares: [Size], moves: [Move?], cables: Int, kind: Int) {
-  require 0 <= cables <= shares.size
-
-  claim paid(shares, moves, cables, kind + 1) == added(
-    paid(shares, moves, cables, kind),
-    times(shares[..cables].count(given => given == kind), price(moves, kind)),
-  )
-
-  if cables > 0 { one_more_kind(shares, moves, cables - 1, kind) }
 }
