@@ -7,7 +7,7 @@ pub data Cost {
   trips: Int = 0,          // Recommended dampers that aren't kept.
   stripped: Int = 0,       // Cables that are left out, and lose the damper that they had.
   needed_share: i128 = 0,  // Required damping over damping given, in units of 2^-96.
-  tie_break: Int = 0,
+  tie_break: Int = 0,      // Recommended dampers that differ from `share_out`'s first draft.
 }
 
 pub Cost is Ordered

@@ -87,12 +87,8 @@ pub fn make(job: Job) -> List<Advice> {
 
   trials = job.cables.map(cable => run_all(job, cable))
   in_stock = job.dampers.map(damper => damper.stock)
-  var offers =
+  offers =
     List.filled_by(job.cables.size, index => offers_for(job, job.cables[index], trials[index]))
-  if job.cables.any(cable => cable.fitted is not none) {
-    offers = with_ties_broken(offers, in_stock)
-  }
-
   shares = stock.share_out(offers, in_stock)
   plan = List.filled_by(
     job.cables.size,
@@ -181,27 +177,4 @@ fn offer_for(job: Job, cable: Cable, trials: [Trial], kind: Size) -> Cost? {
 // least share is 1e-9% of 100%, and a float that large is a multiple of 2^-89.
 fn in_whole_units(share: F64) -> i128 {
   big.Integer.from_float(share.ldexp(96))?.to_i128() else panic("a share is at most 1")
-}
-
-// Twin cables make plans tie. The search would settle that for a twin whose fitted damper fails,
-// even if it's in no danger of being stripped. So a tie goes to the plan that's most like the one
-// that would be made if stripping cost nothing.
-fn with_ties_broken(offers: [Offers], in_stock: [Size]) -> List<Offers> {
-  claim result.size == offers.size and every cable, own in result {
-    own.by_kind.size == offers[cable].by_kind.size and every given: Size? {
-      own.has(given) == offers[cable].has(given)
-        and own.counts(given) == offers[cable].counts(given)
-    }
-  }
-
-  regardless =
-    offers.map(own => Offers { ..own, going_without: Cost { ..own.going_without, stripped: 0 } })
-  usual = stock.share_out(regardless, in_stock)
-  List.filled_by(offers.size, cable => Offers {
-    ..offers[cable],
-    by_kind: List.filled_by(offers[cable].by_kind.size, kind => {
-      cost = try offers[cable].by_kind[kind]
-      Cost { ..cost, tie_break: Int(cost.left_out == 0 and kind != usual[cable]) }
-    }),
-  })
 }

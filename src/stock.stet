@@ -1,5 +1,5 @@
 // Shares out the dampers in stock among the cables. Each cable gets a kind of damper, or none.
-part stock_proof
+part stock_spec, stock_proof
 
 import ./cost as costs { Cost, Counts, added }
 import ./swaps
@@ -12,7 +12,57 @@ pub data Offers {
 
 // Takes the offers for each cable and the stock of each kind, and returns what each cable gets, at
 // the least total cost.
+//
+// Twin cables make sharings tie. The twin that's listed first then gets the last damper, whether or
+// not either has a failing one fitted, unless another sharing strips fewer cables. The search alone
+// would favor the twin that could be stripped, even when it's in no danger. So the first draft
+// ignores stripping. Only if that might strip a cable is the stock shared again, at the full costs,
+// with a tie going to the sharing that's most like the draft.
 pub fn share_out(offers: [Offers], stock: [Size]) -> List<Size?> {
+  require offers.all(own => own.by_kind.size == stock.size)
+  proved require only_going_without_strips(offers)
+
+  claim is_cheapest(result, offers, stock)
+
+  lenient = offers.map(own => own.ignoring_stripping())
+  draft = search(lenient, stock)
+  if not strips_any(draft, offers) {
+    proof draft_is_cheapest(draft, lenient, offers, stock)
+    return draft
+  }
+
+  biased = List.filled_by(offers.size, cable => offers[cable].favoring(draft[cable]))
+  shares = search(biased, stock)
+  proof bias_changes_no_count(shares, biased, offers, stock)
+  shares
+}
+
+fn Offers.ignoring_stripping(self) -> Offers {
+  Offers { ..self, going_without: Cost { ..@going_without, stripped: 0 } }
+}
+
+fn strips_any(shares: [Size?], offers: [Offers]) -> Bool {
+  for cable, given in shares {
+    if given is none and offers[cable].going_without.stripped > 0 { return true }
+  }
+
+  false
+}
+
+// Returns these offers, with a tie going against any kind that serves the cable but `drafted`.
+fn Offers.favoring(self, drafted: Size?) -> Offers {
+  by_kind = List.filled_by(@by_kind.size, kind => {
+    @by_kind[kind].map(cost => Cost {
+      ..cost,
+      tie_break: Int(cost.left_out == 0 and kind != drafted),
+    })
+  })
+
+  Offers { ..self, by_kind }
+}
+
+// Returns a cheapest sharing. Of two cables with the same offers, the first is served first.
+fn search(offers: [Offers], stock: [Size]) -> List<Size?> {
   require offers.all(own => own.by_kind.size == stock.size)
 
   claim is_cheapest(result, offers, stock)
@@ -24,35 +74,4 @@ pub fn share_out(offers: [Offers], stock: [Size]) -> List<Size?> {
   shares = kinds.map(kind => if kind < stock.size { kind } else { none })
   proof search_is_right(kinds, shares, rows, supply, offers, stock)
   shares
-}
-
-pub spec fn is_cheapest(shares: [Size?], offers: [Offers], stock: [Size]) -> Bool {
-  is_allowed(shares, offers, stock) and every other: List<Size?> {
-    if is_allowed(other, offers, stock) {
-      total(shares, offers, offers.size) <= total(other, offers, offers.size)
-    }
-  }
-}
-
-// Each cable has something that it was offered, and no kind's stock is overdrawn.
-pub spec fn is_allowed(shares: [Size?], offers: [Offers], stock: [Size]) -> Bool {
-  shares.size == offers.size
-    and (every cable, given in shares { offers[cable].has(given) })
-    and (every kind in 0..stock.size { shares.count(given => given == kind) <= stock[kind] })
-}
-
-// Adds up the counts of the first `cables` cables.
-pub spec fn total(shares: [Size?], offers: [Offers], cables: Int) -> Counts {
-  if cables <= 0 or cables > shares.size or cables > offers.size { return Counts {} }
-  added(total(shares, offers, cables - 1), offers[cables - 1].counts(shares[cables - 1]))
-}
-
-pub spec fn Offers.has(self, given: Size?) -> Bool {
-  kind = given else return true
-  kind < @by_kind.size and @by_kind[kind] is not none
-}
-
-pub spec fn Offers.counts(self, given: Size?) -> Counts {
-  kind = given else return @going_without.counts()
-  if kind < @by_kind.size and @by_kind[kind] is some(cost) { cost.counts() } else { Counts {} }
 }

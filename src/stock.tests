@@ -24,6 +24,19 @@ test "an easy cable gives up the kind that a hard one needs" {
   expect serve([[], []], []) == [none, none]
 }
 
+test "the first twin gets the last damper, unless another sharing strips fewer" {
+  left_up = Cost { left_out: 1 }
+  bare = Offers { by_kind: [Cost {}, none], going_without: Cost { left_out: 1 } }
+  failing = Offers { by_kind: [Cost {}, left_up], going_without: Cost { left_out: 1, stripped: 1 } }
+  expect share_out([bare, bare], [1, 0]) == [0, none]
+  expect share_out([bare, failing], [1, 1]) == [0, 1]
+  expect share_out([failing, bare], [1, 1]) == [0, none]
+
+  // The third cable takes the failing damper, so the second is either served or stripped.
+  easy = Offers { ..bare, by_kind: [none, Cost {}] }
+  expect share_out([bare, failing, easy], [1, 1]) == [none, 0, 1]
+}
+
 test "the rule refuses an overdrawn stock, a kind that wasn't offered and a missing cable" {
   offered = Offers { by_kind: [Cost {}, none], going_without: Cost { left_out: 1 } }
   claim is_allowed([0, none], [offered, offered], [1, 1])

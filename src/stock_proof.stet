@@ -1,6 +1,78 @@
-// Why the search's answer is the cheapest sharing. Each sharing is one of the search's, at the same
-// cost.
+// Why `share_out` returns a cheapest sharing, though it searches with other offers than it's given.
 part of stock
+
+// A draft that strips nothing can't be beaten by counting what's stripped.
+proof fn draft_is_cheapest(draft: [Size?], lenient: [Offers], offers: [Offers], stock: [Size]) {
+  require is_lenient(lenient, offers), only_going_without_strips(offers)
+  require is_cheapest(draft, lenient, stock)
+  require every cable, given in draft { offers[cable].counts(given).stripped == 0 }
+
+  claim is_cheapest(draft, offers, stock)
+
+  same_totals(draft, lenient, offers, offers.size)
+  prove every other: List<Size?> {
+    if is_allowed(other, offers, stock) {
+      total(draft, offers, offers.size) <= total(other, offers, offers.size)
+    }
+  } by {
+    prove is_allowed(other, lenient, stock)
+    stripping_only_adds(other, lenient, offers, offers.size)
+  }
+}
+
+spec fn is_lenient(lenient: [Offers], offers: [Offers]) -> Bool {
+  lenient.size == offers.size and every cable, own in offers {
+    every given: Size? {
+      lenient[cable].has(given) == own.has(given)
+        and lenient[cable].counts(given) == Counts { ..own.counts(given), stripped: 0 }
+    }
+  }
+}
+
+proof fn stripping_only_adds(shares: [Size?], lenient: [Offers], offers: [Offers], cables: Int) {
+  require is_lenient(lenient, offers), only_going_without_strips(offers)
+  require 0 <= cables <= offers.size, shares.size == offers.size
+
+  claim total(shares, lenient, cables) <= total(shares, offers, cables)
+
+  if cables > 0 { stripping_only_adds(shares, lenient, offers, cables - 1) }
+}
+
+proof fn bias_changes_no_count(shares: [Size?], biased: [Offers], offers: [Offers], stock: [Size]) {
+  require is_cheapest(shares, biased, stock), biased.size == offers.size
+  require every cable, own in offers {
+    every given: Size? {
+      biased[cable].has(given) == own.has(given)
+        and biased[cable].counts(given) == own.counts(given)
+    }
+  }
+
+  claim is_cheapest(shares, offers, stock)
+
+  same_totals(shares, biased, offers, offers.size)
+  prove every other: List<Size?> {
+    if is_allowed(other, offers, stock) {
+      total(shares, offers, offers.size) <= total(other, offers, offers.size)
+    }
+  } by {
+    prove is_allowed(other, biased, stock)
+    same_totals(other, biased, offers, offers.size)
+  }
+}
+
+proof fn same_totals(shares: [Size?], changed: [Offers], offers: [Offers], cables: Int) {
+  require 0 <= cables <= offers.size, shares.size == offers.size, changed.size == offers.size
+  require every cable, given in shares {
+    changed[cable].counts(given) == offers[cable].counts(given)
+  }
+
+  claim total(shares, changed, cables) == total(shares, offers, cables)
+
+  if cables > 0 { same_totals(shares, changed, offers, cables - 1) }
+}
+
+// The rest is about `search`. Each sharing is one of those that `swaps` chooses from, at the same
+// cost.
 
 spec fn is_same_problem(
   rows: [swaps.Row],
