@@ -1,6 +1,7 @@
 // The experiment on one mode: shake it up as a gust would, let go, and watch it die away.
 import math
 import ./chain { Chain, Setup }
+import ./rounding
 
 // Both parts last a whole number of the cable's slowest swings. Modes are one such swing's
 // frequency apart, so the neighboring modes then fall on the zeros of `fade`'s spectrum. Plucking
@@ -11,14 +12,10 @@ const watching_swings = 3.0
 // With fewer segments in each loop of a mode, the chain no longer behaves like a cable.
 pub const segments_per_mode = 20
 
-// Few decimals are exact as floats, so a number that's right at a limit can come out just over it:
-// 0.00205 is more than 41 / 100 / 200. A limit is stretched by this factor to let it pass.
-pub const rounding_allowance = 1.0 + 1e-13
-
 // Returns the farthest that a clamp may be from its anchor, as a fraction of the cable's length.
 // Any nearer to the middle of a mode's loop, a damper pulls two modes to almost one frequency. The
 // experiment then can't tell them apart, and may report the faster decay of the two.
-pub fn farthest_clamp(highest_mode: Int) -> F64 { 0.4 / F64(highest_mode + 1) * rounding_allowance }
+pub fn farthest_clamp(highest_mode: Int) -> F64 { 0.4 / F64(highest_mode + 1) * rounding.allowance }
 
 // What the experiment found, in the chain's units.
 pub data Decay {

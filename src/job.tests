@@ -518,7 +518,7 @@ test "so it does where the limit is a round number but for its last bit, or the 
   }
 
   wave_speed = F64(3125.0 * 1000.0 / 1e-5).sqrt()
-  for length_m in neighbors(limit * wave_speed * 20.0 / decay.rounding_allowance) {
+  for length_m in neighbors(limit * wave_speed * 20.0 / rounding.allowance) {
     expect_sound_step_advice(length_m, 20)
   }
 }
