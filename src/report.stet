@@ -3,7 +3,7 @@ import math
 import unicode
 import ./job { Cable, Job }
 import ./plan { Advice }
-import ./trial { Placement, Reading, Trial }
+import ./trial { Limit, Placement, Reading, Trial }
 
 pub fn write(job: Job, advice: [Advice], lists_every_trial: Bool) -> Text {
   require advice.size == job.cables.size
@@ -114,14 +114,14 @@ fn cable_section(job: Job, cable: Cable, advice: Advice) -> Text {
 
 // Returns the factor by which a trial misses the worst of its limits.
 fn shortfall(job: Job, cable: Cable, trial: Trial) -> F64 {
-  damper = job.dampers[trial.placement.damper]
-  var worst = max(
-    cable.required_damping_percent / trial.least_damping_percent(),
-    trial.longest_stroke_mm() / damper.stroke_mm,
-  )
-
-  for rating in [damper.max_force_kn, trial.placement.support?.max_force_kn] {
-    worst = max(worst, trial.greatest_force_kn() / (rating else continue))
+  var worst = 0.0
+  for stage in trial.readings {
+    for reading in stage {
+      for limit in Limit.all {
+        demand = limit.demand(job, cable, trial.placement, reading) else continue
+        worst = max(worst, demand.needed / demand.available)
+      }
+    }
   }
 
   worst
@@ -182,16 +182,10 @@ fn trial_faults(job: Job, cable: Cable, trial: Trial) -> Text {
 
 // Names each limit that any of the readings misses.
 fn faults(job: Job, cable: Cable, placement: Placement, readings: [Reading]) -> Text {
-  damper = job.dampers[placement.damper]
-  support_rating = placement.support?.max_force_kn
-  limits = [
-    (readings.all(reading => reading.decays_enough(cable)), "too little damping"),
-    (readings.all(reading => reading.fits_stroke(damper)), "over stroke"),
-    (readings.all(reading => reading.fits_rating(damper.max_force_kn)), "over damper force"),
-    (readings.all(reading => reading.fits_rating(support_rating)), "over support force"),
-  ]
-
-  limits.filter(((is_met, _)) => not is_met).map(((_, fault)) => fault).join(", ")
+  Limit.all
+    .filter(limit => not limit.is_met(job, cable, placement, readings))
+    .map(limit => limit.fault)
+    .join(", ")
 }
 
 // Says in how many seconds the amplitude falls by half. With next to no damping, that has no end.

@@ -3,7 +3,7 @@
 import parallel
 import ./chain
 import ./decay
-import ./job { Cable, Damper, Job, Quantity, Support, rigid }
+import ./job { Cable, Job, Quantity, Support, rigid }
 
 // The share of the longest stable step that's used when the job gives none.
 const default_step_share = 0.9
@@ -161,32 +161,53 @@ spec fn has_each(placements: [Placement], kind: Int, job: Job, cable: Cable) -> 
   }
 }
 
-pub fn Reading.decays_enough(self, cable: Cable) -> Bool {
-  @damping_percent >= cable.required_damping_percent
+// What every reading has to meet, in the order that the report names the faults.
+pub table Limit | fault: Str {
+  damping       | "too little damping"
+  stroke        | "over stroke"
+  damper_force  | "over damper force"
+  support_force | "over support force"
 }
 
-pub fn Reading.fits_stroke(self, damper: Damper) -> Bool { @stroke_mm <= damper.stroke_mm }
+// A limit is met if no more is needed than is available.
+pub data Demand { needed: F64, available: F64 }
 
-pub fn Reading.fits_rating(self, max_force_kn: Quantity?) -> Bool {
-  @force_kn <= (max_force_kn else return true)
+// Returns none for a force that has no rating.
+pub fn Limit.demand(
+  self,
+  job: Job,
+  cable: Cable,
+  placement: Placement,
+  reading: Reading,
+) -> Demand? {
+  damper = job.dampers[placement.damper]
+  match self {
+    :damping => Demand {
+      needed: cable.required_damping_percent,
+      available: reading.damping_percent,
+    }
+    :stroke => Demand { needed: reading.stroke_mm, available: damper.stroke_mm }
+
+    // The damper and its support are in series, so they carry the same force.
+    :damper_force => Demand { needed: reading.force_kn, available: try damper.max_force_kn }
+    :support_force => Demand {
+      needed: reading.force_kn,
+      available: try placement.support?.max_force_kn,
+    }
+  }
 }
 
-fn Trial.decays_enough(self, cable: Cable) -> Bool {
-  @readings.all(stage => stage.all(reading => reading.decays_enough(cable)))
-}
-
-fn Trial.fits_stroke(self, job: Job) -> Bool {
-  damper = job.dampers[@placement.damper]
-  @readings.all(stage => stage.all(reading => reading.fits_stroke(damper)))
-}
-
-// The damper and its support are in series, so they carry the same force.
-fn Trial.fits_ratings(self, job: Job) -> Bool {
-  damper = job.dampers[@placement.damper]
-  @readings.all(stage => stage.all(reading => {
-    reading.fits_rating(damper.max_force_kn)
-      and reading.fits_rating(@placement.support?.max_force_kn)
-  }))
+pub fn Limit.is_met(
+  self,
+  job: Job,
+  cable: Cable,
+  placement: Placement,
+  readings: [Reading],
+) -> Bool {
+  readings.all(reading => {
+    demand = @demand(job, cable, placement, reading) else return true
+    demand.needed <= demand.available
+  })
 }
 
 pub spec fn Trial.meets_limits(self, job: Job, cable: Cable) -> Bool {
@@ -203,9 +224,11 @@ pub spec fn Trial.meets_limits(self, job: Job, cable: Cable) -> Bool {
 }
 
 pub fn Trial.passes(self, job: Job, cable: Cable) -> Bool {
+  require @placement.damper < job.dampers.size
+
   claim result == @meets_limits(job, cable)
 
-  @decays_enough(cable) and @fits_stroke(job) and @fits_ratings(job)
+  Limit.all.all(limit => @readings.all(stage => limit.is_met(job, cable, @placement, stage)))
 }
 
 pub fn Trial.least_damping_percent(self) -> F64 { -@largest(reading => -reading.damping_percent) }
