@@ -62,7 +62,8 @@ pub data Support is Json {
 // The support that every job has without listing it. It has no give and no force limit.
 pub const rigid = "rigid"
 
-data JobFile is Json {
+// A job as it was entered, before it's checked.
+pub data JobFile is Json {
   stages: List<Name>,
   modes: Modes,
   cables: List<Cable>,

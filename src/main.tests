@@ -1,6 +1,8 @@
 // These tests run the real main on a simulated machine.
+import json
 import server/scenarios { CommandResult, run_command, start_command }
-import ./samples { changed, job_text, one_cable }
+import ./job { Cable, JobFile, Support }
+import ./samples { one_cable, sample }
 
 // Its figures are checked against the design formulas in trial.tests.
 const one_cable_report: Str = embed "../test/one_cable.out"
@@ -8,6 +10,8 @@ const one_cable_report: Str = embed "../test/one_cable.out"
 fn with_tool(scene: fn()) {
   scenarios.run(main, autostart: false, files: [("job.json", one_cable)], scene)
 }
+
+fn run_job(file: JobFile) -> CommandResult { run_command("-", input: json.encode(file)) }
 
 test "a job is read from a file or from standard input" with scenarios {
   with_tool(() => {
@@ -30,8 +34,10 @@ test "--all adds what else was tried, and why it failed" with scenarios {
 }
 
 test "a cable that's left out by the stock is named, with what would do" with scenarios {
+  var file = sample
+  file.dampers[0].stock = 0
   with_tool(() => {
-    ran = run_command("-", input: changed(`"stock": 1`, `"stock": 0`))
+    ran = run_job(file)
     expect ran.exit_code == 1 and ran.stdout.starts_with("Dampers for 0 of 1 cable,")
     expect ran.stdout.contains("\nC1     NONE ")
     expect ran.stdout.ends_with(
@@ -42,27 +48,29 @@ test "a cable that's left out by the stock is named, with what would do" with sc
 
 test "the exit code is 1 if any cable is left out, wherever it is in the job" with scenarios {
   required_percents = [each(1.0, 9.0), each(1.0, 9.0), each(1.0, 9.0)]
-  sample = job.read(one_cable)
-  cables = List.filled_by(3, index => {
-    job.Cable {
+  var file = sample
+  file.dampers[0].stock = 3
+  file.cables = List.filled_by(3, index => {
+    Cable {
       ..sample.cables[0],
       name: "C{index}",
       required_damping_percent: required_percents[index],
     }
   })
 
-  source = job_text(cables, [job.Damper { ..sample.dampers[0], stock: 3 }])
   with_tool(() => {
-    ran = run_command("-", input: source)
+    ran = run_job(file)
     expect ran.stdout.count("NO DAMPER") == required_percents.count(percent => percent == 9.0)
     expect ran.exit_code == if required_percents.has(9.0) { 1 } else { 0 }
   })
 }
 
 test "a cable that nothing suits gets the nearest miss, with its faults marked" with scenarios {
+  var file = sample
+  file.dampers[0].stroke_mm = 17.0
+  file.cables[0].required_damping_percent = 1.3
   with_tool(() => {
-    source = changed(`"stroke_mm": 50`, `"stroke_mm": 17`).replace(`percent": 1`, `percent": 1.3`)
-    ran = run_command("-", input: source)
+    ran = run_job(file)
     expect ran.exit_code == 1
     expect ran.stdout.contains("\nC1: NO DAMPER passes. The nearest miss is D100 at 3 m.\n")
     expect ran.stdout.contains(" 4.45\n") and ran.stdout.contains(" 16.97  over stroke\n")
@@ -72,8 +80,7 @@ test "a cable that nothing suits gets the nearest miss, with its faults marked" 
 
 test "a job that lists no dampers says so" with scenarios {
   with_tool(() => {
-    only_damper = `{"name": "D100", "coefficient_kn_s_per_m": 100, "stroke_mm": 50, "stock": 1}`
-    ran = run_command("-", input: changed(only_damper, ""))
+    ran = run_job(JobFile { ..sample, dampers: [] })
     expect ran.exit_code == 1 and ran.stdout.ends_with("\nC1: NO DAMPER is listed in the job.\n")
   })
 }
@@ -88,11 +95,11 @@ fn expect_refusal(source: Str, reason: Str) {
 test "a refused job prints its reason, and no report" with scenarios {
   (source, reason) = each(
     (
-      changed(`"modes"`, `"time_step_s": 0.011, "modes"`),
+      json.encode(JobFile { ..sample, time_step_s: 0.011 }),
       `cable C1: a time step of 0.011 s is too long for 3125 kN, in stage "during": `
         + "use 0.01 s or less",
     ),
-    (changed(`"modes": 2,`, ""), `"modes": is needed`),
+    (`{"stages": ["a"], "dampers": [], "cables": []}`, `"modes": is needed`),
   )
 
   expect_refusal(source, reason)
@@ -107,18 +114,18 @@ test "a missing file or argument is refused" with scenarios {
 }
 
 test "a time step or a clamp that's right at its limit is simulated" with scenarios {
-  with_tool(() => {
-    source = changed(`"segments": 40`, `"time_step_s": 0.00205`)
-      .replace(`"modes": 2`, `"modes": 1`)
-      .replace(`"length_m": 100`, `"length_m": 41`)
-      .replace("3125", "2000")
-    ran = run_command("-", input: source)
-    expect ran.exit_code == 0 and ran.stdout.contains("\nC1: fit D100 at 3 m from the anchor.\n")
+  var hasty = JobFile { ..sample, modes: 1, segments: none, time_step_s: 0.00205 }
+  hasty.cables[0].length_m = 41.0
+  hasty.cables[0].tensions_kn = [2000.0, 2000.0]
 
-    far_out = changed(`"modes": 2`, `"modes": 1`)
-      .replace(`"length_m": 100`, `"length_m": 34.3`)
-      .replace("[1, 3]", "[6.86]")
-    expect run_command("-", input: far_out).stdout.contains(" D100 at 6.86 m")
+  var far_out = JobFile { ..sample, modes: 1 }
+  far_out.cables[0].length_m = 34.3
+  far_out.cables[0].clamp_positions_m = [6.86]
+
+  with_tool(() => {
+    ran = run_job(hasty)
+    expect ran.exit_code == 0 and ran.stdout.contains("\nC1: fit D100 at 3 m from the anchor.\n")
+    expect run_job(far_out).stdout.contains(" D100 at 6.86 m")
   })
 }
 
@@ -180,18 +187,29 @@ test "the first twin gets the last damper, though the other's fitted one fails" 
 }
 
 test "a job with a mistake in its supports is refused, with no report" with scenarios {
-  (from, to, reason) = each(
-    (`["tripod"]`, `["jack"]`, `cable S6: no support is named "jack"`),
-    ("[3.6]", "[2.8, 3.6]", "cable S6: it has 1 support for 2 clamp positions"),
+  sound = json.decode<JobFile>(case_file("soft_tripod.json"))
+  s6 = sound.cables[0]
+  own_rigid = Support { name: "rigid", stiffness_kn_per_m: 50000.0 }
+  (file, reason) = each(
     (
-      "1200}",
-      `1200}, {"name": "rigid", "stiffness_kn_per_m": 50000}`,
+      JobFile { ..sound, cables: [Cable { ..s6, clamp_supports: ["jack"] }] },
+      `cable S6: no support is named "jack"`,
+    ),
+    (
+      JobFile { ..sound, cables: [Cable { ..s6, clamp_positions_m: [2.8, 3.6] }] },
+      "cable S6: it has 1 support for 2 clamp positions",
+    ),
+    (
+      JobFile { ..sound, supports: sound.supports.map(listed => listed + [own_rigid]) },
       "a support can't be named rigid, since rigid is built in",
     ),
-    (`["tripod"]`, `["\u001b[2J\n"]`, `cable S6: no support is named "\x1b[2J\x0a"`),
+    (
+      JobFile { ..sound, cables: [Cable { ..s6, clamp_supports: ["\u{1b}[2J\n"] }] },
+      `cable S6: no support is named "\x1b[2J\x0a"`,
+    ),
   )
 
-  expect_refusal(case_file("soft_tripod.json").replace(from, to), reason)
+  expect_refusal(json.encode(file), reason)
 }
 
 test "a job that lists a tripod but puts no clamp on it is refused" with scenarios {

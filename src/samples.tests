@@ -1,12 +1,30 @@
 // Jobs for the tests of several modules.
 import json
 import random
-import ./job { Cable, Damper, Fitted, Job, Quantity, Support }
+import ./job { Cable, Damper, Fitted, Job, JobFile, Quantity, Support }
 import ./trial { Placement }
 
 // Waves run at 200 m/s in the first stage and 250 m/s in the second, so the slowest mode is at 1 Hz
 // and then 1.25 Hz.
 pub const one_cable: Str = embed "../test/one_cable.json"
+
+// The same job as a record, for a test to copy and change.
+pub const sample = json.try_decode<JobFile>(one_cable) else panic("the sample is a job file")
+
+// Reads a file as the command would.
+pub fn job_of(file: JobFile) -> Job { job.read(json.encode(file)) }
+
+// Returns the sample with these supports, and these names for its clamps at 1 m and 3 m.
+pub fn with_supports(supports: List<Support>, clamp_supports: List<Text>) -> JobFile {
+  JobFile { ..sample, supports, cables: [Cable { ..sample.cables[0], clamp_supports }] }
+}
+
+// Returns the sample with both of its clamps on the tripod, and these force ratings.
+pub fn with_ratings(damper_kn: Quantity?, tripod_kn: Quantity?) -> JobFile {
+  var file = with_supports([Support { ..tripod, max_force_kn: tripod_kn }], ["tripod", "tripod"])
+  file.dampers[0].max_force_kn = damper_kn
+  file
+}
 
 // Returns `one_cable` with one part of its text replaced.
 pub fn changed(from: Str, to: Str) -> Text {
@@ -49,7 +67,7 @@ pub fn job_text(cables: List<Cable>, dampers: List<Damper>) -> Text {
 pub fn varied_job(seed: u64, has_fitted: Bool = false) -> Job {
   var rng = random.new(seed)
   modes = 1 + rng.below(3)
-  stages = List.filled_by(1 + rng.below(3), stage => "stage{stage}")
+  stages: List<job.Name> = List.filled_by(1 + rng.below(3), stage => "stage{stage}")
   var dampers = List<Damper>()
   for kind in 0..1 + rng.below(3) {
     dampers.push(Damper {
@@ -102,11 +120,15 @@ pub fn varied_job(seed: u64, has_fitted: Bool = false) -> Job {
 
   if has_fitted { fit_some(edit cables, dampers, edit rng) }
 
-  job.read(
-    "\{\"stages\": {json.encode(stages)}, \"modes\": {modes}, \"segments\": {20 * modes}, "
-      + "\"supports\": {json.encode(supports)}, "
-      + "\"cables\": {json.encode(cables)}, \"dampers\": {json.encode(dampers)}}"
-  )
+  job_of(JobFile {
+    stages,
+    modes,
+    cables,
+    dampers,
+    supports,
+    segments: 20 * modes,
+    time_step_s: none,
+  })
 }
 
 // Lists the cable's first position again, and gives each position one of the supports, or `rigid`.

@@ -1,7 +1,7 @@
 import math
 import ./exact
-import ./job as jobs
-import ./samples { changed, listed_support, one_cable, rated, supported, tripod, varied_job }
+import ./job as jobs { JobFile }
+import ./samples { job_of, listed_support, sample, tripod, varied_job, with_ratings, with_supports }
 
 const example: Str = embed "../examples/bridge.json"
 
@@ -12,7 +12,7 @@ fn trial_at_3_m(job: Job) -> Trial {
 // These are the design formulas for a damper near its anchor, worked in meters, newtons and
 // seconds.
 test "readings agree with the handbook, in each mode at each tension" {
-  trial = trial_at_3_m(jobs.read(one_cable))
+  trial = trial_at_3_m(job_of(sample))
   (stage, tension) = each((0, 2.0e6), (1, 3.125e6))
   mode = each(1, 2)
   reading = trial.readings[stage][mode - 1]
@@ -64,8 +64,7 @@ test "every damper is tried at every listed pair, in order, and at no other" (se
 
 test "the softest and the stiffest supports read as the exact string does, at the longest step" {
   support = Support { ..tripod, stiffness_kn_per_m: each(1e-3, 1.0, 1e3, 1e6, 1e9) }
-  source = supported([support], ["rigid", "tripod"])
-  job = jobs.read(source.replace(`"modes"`, `"time_step_s": 0.01, "modes"`))
+  job = job_of(JobFile { ..with_supports([support], ["rigid", "tripod"]), time_step_s: 0.01 })
   reading = run_all(job, job.cables[0])[1].readings[1][1]
   real = exact.reading(job.cables[0], job.dampers[0], 3.0, support, 3125.0, 2)
   expect (reading.frequency_hz / real.frequency_hz).is_near(1.0, 0.02)
@@ -82,13 +81,17 @@ test "the example's S8 has only 0.71% damping if its VD-90 is on a support of 2,
 }
 
 test "the time step and the number of segments hardly change a reading" {
-  usual = trial_at_3_m(jobs.read(one_cable))
-  setting = each(
-    `"segments": 40, "time_step_s": 0.01`,
-    `"segments": 40, "time_step_s": 0.001`,
-    `"segments": 133`,
+  usual = trial_at_3_m(job_of(sample))
+  other = trial_at_3_m(
+    job_of(
+      each(
+        JobFile { ..sample, time_step_s: 0.01 },
+        JobFile { ..sample, time_step_s: 0.001 },
+        JobFile { ..sample, segments: 133 },
+      )
+    )
   )
-  other = trial_at_3_m(jobs.read(changed(`"segments": 40`, setting)))
+
   expect other != usual
   expect (other.least_damping_percent() / usual.least_damping_percent()).is_near(1.0, 0.01)
   expect (other.longest_stroke_mm() / usual.longest_stroke_mm()).is_near(1.0, 0.01)
@@ -97,7 +100,7 @@ test "the time step and the number of segments hardly change a reading" {
 
 // Waves cross a segment in 0.0125 s at 2,000 kN, and in 0.01 s at 3,125 kN.
 test "the job's time step is the one that's simulated, at every stage" {
-  job = jobs.read(changed(`"segments": 40`, `"segments": 40, "time_step_s": 0.005`))
+  job = job_of(JobFile { ..sample, time_step_s: 0.005 })
   (tension, share) = each((2000.0, 0.4), (3125.0, 0.5))
   setup = setup_for(job, job.cables[0], Placement { damper: 0, position_m: 3.0 }, tension)
   expect setup.time_step.is_near(share, 1e-12)
@@ -113,8 +116,8 @@ test "the chain has the job's segments, time step and clamp, whatever they are" 
 ) {
   segments = 40 + Int(more_segments)
   share = F64(step) / 1000.0
-  step_s = share * 100.0 / F64(segments) / 250.0
-  job = jobs.read(changed(`"segments": 40`, "\"segments\": {segments}, \"time_step_s\": {step_s}"))
+  time_step_s = share * 100.0 / F64(segments) / 250.0
+  job = job_of(JobFile { ..sample, segments, time_step_s })
   position_m = 13.0 * F64(reach) / 1000.0
   setup = setup_for(job, job.cables[0], Placement { damper: 0, position_m }, 3125.0)
   expect setup.segments == segments and setup.time_step.is_near(share, 1e-12)
@@ -122,7 +125,7 @@ test "the chain has the job's segments, time step and clamp, whatever they are" 
 }
 
 test "one bad reading fails a trial, wherever it is, and one right at the limits doesn't" {
-  job = jobs.read(one_cable)
+  job = job_of(sample)
   limit = Reading { frequency_hz: 1.0, damping_percent: 1.0, stroke_mm: 50.0, force_kn: 1.0 }
   var trial = Trial {
     placement: Placement { damper: 0, position_m: 3.0 },
@@ -141,7 +144,8 @@ test "one bad reading fails a trial, wherever it is, and one right at the limits
 }
 
 test "one force over either rating fails a trial, wherever it is, and one right at it doesn't" {
-  job = jobs.read(each(rated(7.0, none), rated(none, 7.0), rated(7.0, 9.0), rated(9.0, 7.0)))
+  ratings: (F64?, F64?) = each((7.0, none), (none, 7.0), (7.0, 9.0), (9.0, 7.0))
+  job = job_of(with_ratings(ratings.0, ratings.1))
   limit = Reading { frequency_hz: 1.0, damping_percent: 1.0, stroke_mm: 50.0, force_kn: 7.0 }
   var trial = Trial {
     placement: placements(job, job.cables[0])[1],
@@ -154,7 +158,9 @@ test "one force over either rating fails a trial, wherever it is, and one right 
 }
 
 test "the ends of each quantity's range still give numbers" {
-  job = jobs.read(changed(`_per_m": 100`, `_per_m": ` + each("1e-9", "1e9")))
+  var file = sample
+  file.dampers[0].coefficient_kn_s_per_m = each(1e-9, 1e9)
+  job = job_of(file)
   (length_m, position_m) = each((1e-8, 1e-9), (1e9, 1e-9), (1e9, 1e8))
   cable = Cable { ..job.cables[0], length_m, mass_kg_per_m: each(1e-9, 1e9) }
   stiffness: F64? = each(none, 1e-9, 1e9)
