@@ -1,18 +1,20 @@
+import json
 import math
 import random
 import ./exact
-import ./job as jobs { Damper, Fitted, Support }
+import ./job as jobs { Damper, Fitted, JobFile, Support }
 import ./samples {
-  at_1_m, changed, is_already_on, job_text, listed_support, one_cable, rated, supported, tripod,
-  varied_job, with_fitted,
+  at_1_m, is_already_on, job_of, listed_support, sample, tripod, varied_job, with_ratings,
+  with_supports,
 }
 import ./trial { Placement, Reading }
 
-const example: Str = embed "../examples/bridge.json"
+const example_text: Str = embed "../examples/bridge.json"
+const example = json.try_decode<JobFile>(example_text) else panic("the example is a job file")
 
 // Says what's recommended for each cable, as in "D100 at 3" or "keep D100 at 3 on tripod".
-fn summary(source: Str) -> List<Text> {
-  job = jobs.read(source)
+fn summary(file: JobFile) -> List<Text> {
+  job = job_of(file)
   make(job).map(advice => {
     placement = advice.recommended?.placement else return "nothing"
     on_support = placement.support.map(support => " on {support.name}") else ""
@@ -21,32 +23,47 @@ fn summary(source: Str) -> List<Text> {
   })
 }
 
+// Says what's recommended if these cables share these dampers.
+fn sharing(cables: List<Cable>, dampers: List<Damper>) -> List<Text> {
+  summary(JobFile { ..sample, cables, dampers })
+}
+
 // At 3 m the least damping is about 1.3%, and the longest stroke about 21 mm. At 1 m they're about
 // 0.24% and 11 mm.
 test "the position with the most damping is recommended" {
-  expect summary(one_cable) == ["D100 at 3"]
-  expect summary(changed(`percent": 1`, `percent": 0.1`)) == ["D100 at 3"]
+  var file = sample
+  file.cables[0].required_damping_percent = each(1.0, 0.1)
+  expect summary(file) == ["D100 at 3"]
 }
 
 test "a short stroke moves the damper toward the anchor, or rules it out" {
-  short = changed(`"stroke_mm": 50`, `"stroke_mm": 14`)
-  expect summary(short) == ["nothing"]
-  expect summary(short.replace(`percent": 1`, `percent": 0.1`)) == ["D100 at 1"]
+  var file = sample
+  file.dampers[0].stroke_mm = 14.0
+  expect summary(file) == ["nothing"]
+
+  file.cables[0].required_damping_percent = 0.1
+  expect summary(file) == ["D100 at 1"]
 }
 
 test "a stronger wind needs a longer stroke" {
-  expect summary(changed(`"amplitude_mm": 100`, `"amplitude_mm": 230`)) == ["D100 at 3"]
-  expect summary(changed(`"amplitude_mm": 100`, `"amplitude_mm": 240`)) == ["nothing"]
+  var file = sample
+  file.cables[0].amplitude_mm = 230.0
+  expect summary(file) == ["D100 at 3"]
+
+  file.cables[0].amplitude_mm = 240.0
+  expect summary(file) == ["nothing"]
 }
 
 // At 3 m the tripod leaves about 0.76% of damping, and a support of 300 kN/m about 0.09%.
 test "a support that gives can rule a damper out, or move it to another position" {
-  on_tripod = supported([tripod], ["rigid", "tripod"])
-  expect summary(on_tripod) == ["nothing"]
+  var file = with_supports([tripod], ["rigid", "tripod"])
+  expect summary(file) == ["nothing"]
 
-  modest = on_tripod.replace(`percent": 1`, `percent": 0.05`)
-  expect summary(modest) == ["D100 at 3 on tripod"]
-  expect summary(modest.replace(":2000", ":300")) == ["D100 at 1"]
+  file.cables[0].required_damping_percent = 0.05
+  expect summary(file) == ["D100 at 3 on tripod"]
+
+  file.supports = [Support { ..tripod, stiffness_kn_per_m: 300.0 }]
+  expect summary(file) == ["D100 at 1"]
 }
 
 test "at one position the stiffer support is chosen, and the first listed wins a tie" {
@@ -58,25 +75,33 @@ test "at one position the stiffer support is chosen, and the first listed wins a
     ("twin", "tripod", "D100 at 3 on twin"),
   )
 
-  source = supported(supports, [first, second]).replace("[1, 3]", "[3, 3]")
-  expect summary(source.replace(`percent": 1`, `percent": 0.5`)) == [chosen]
+  var file = with_supports(supports, [first, second])
+  file.cables[0].clamp_positions_m = [3.0, 3.0]
+  file.cables[0].required_damping_percent = 0.5
+  expect summary(file) == [chosen]
 }
 
 // On the tripod, the greatest force is about 11 kN at 3 m, and 6 kN at 1 m.
 test "either force rating moves the damper toward the anchor, or rules it out" {
   (rating, chosen) =
     each((15.0, "D100 at 3 on tripod"), (8.0, "D100 at 1 on tripod"), (4.0, "nothing"))
-  source = each(rated(rating, none), rated(none, rating), rated(rating, 99.0), rated(99.0, rating))
-  expect summary(source.replace(`percent": 1`, `percent": 0.05`)) == [chosen]
+  var file = each(
+    with_ratings(rating, none),
+    with_ratings(none, rating),
+    with_ratings(rating, 99.0),
+    with_ratings(99.0, rating),
+  )
+  file.cables[0].required_damping_percent = 0.05
+  expect summary(file) == [chosen]
 }
 
 test "the stronger damper goes to the cable that would overload the other" {
-  strong = jobs.read(one_cable).dampers[0]
+  strong = sample.dampers[0]
   dampers = [strong, Damper { ..strong, name: "light", max_force_kn: 10.0 }]
   calm = Cable { ..sample_cable("calm", 1.0), amplitude_mm: 50.0 }
   windy = sample_cable("windy", 1.0)
-  expect summary(job_text([calm, windy], dampers)) == ["light at 3", "D100 at 3"]
-  expect summary(job_text([windy, calm], dampers)) == ["D100 at 3", "light at 3"]
+  expect sharing([calm, windy], dampers) == ["light at 3", "D100 at 3"]
+  expect sharing([windy, calm], dampers) == ["D100 at 3", "light at 3"]
 }
 
 // The claims on `make` trust the simulation, and this doesn't.
@@ -102,17 +127,19 @@ test "on the exact string, no recommended damper is 2% past its damping, stroke 
 }
 
 test "one stage or one mode can rule a damper out" {
-  expect summary(changed("2000, 3125", each("250, 3125", "2000, 50000"))) == ["nothing"]
-  expect summary(changed(`"modes": 2`, `"modes": 4`).replace("40", "80")) == ["nothing"]
+  var file = sample
+  file.cables[0].tensions_kn = each([250.0, 3125.0], [2000.0, 50000.0])
+  expect summary(file) == ["nothing"]
+  expect summary(JobFile { ..sample, modes: 4, segments: 80 }) == ["nothing"]
 }
 
 test "nothing is recommended from an empty shelf" {
-  expect summary(changed(`"stock": 1`, `"stock": 0`)) == ["nothing"]
-  expect summary(job_text([sample_cable("a", 1.0)], [])) == ["nothing"]
+  expect sharing(sample.cables, [Damper { ..sample.dampers[0], stock: 0 }]) == ["nothing"]
+  expect sharing([sample_cable("a", 1.0)], []) == ["nothing"]
 }
 
 fn sample_cable(name: Str, required_damping_percent: F64) -> Cable {
-  Cable { ..jobs.read(one_cable).cables[0], name, required_damping_percent }
+  Cable { ..sample.cables[0], name, required_damping_percent }
 }
 
 test "the better damper goes to the cable that can't do without it" {
@@ -123,10 +150,10 @@ test "the better damper goes to the cable that can't do without it" {
 
   easy = sample_cable("easy", 0.3)
   hard = sample_cable("hard", 1.0)
-  expect summary(job_text([easy], dampers)) == ["good at 3"]
-  expect summary(job_text([easy, hard], dampers)) == ["weak at 3", "good at 3"]
-  expect summary(job_text([hard, easy], dampers)) == ["good at 3", "weak at 3"]
-  expect summary(job_text([hard, sample_cable("twin", 1.1)], dampers)) == ["good at 3", "nothing"]
+  expect sharing([easy], dampers) == ["good at 3"]
+  expect sharing([easy, hard], dampers) == ["weak at 3", "good at 3"]
+  expect sharing([hard, easy], dampers) == ["good at 3", "weak at 3"]
+  expect sharing([hard, sample_cable("twin", 1.1)], dampers) == ["good at 3", "nothing"]
 }
 
 // Returns a made-up trial of the sample's damper, with one stage and these modes.
@@ -139,7 +166,7 @@ fn trial_with(position_m: F64, damping_percents: [F64]) -> Trial {
 }
 
 test "the best position is the one whose weakest mode is damped most" {
-  job = jobs.read(one_cable)
+  job = job_of(sample)
   trials = [trial_with(1.0, [9.0, 1.5]), trial_with(2.0, [2.0, 2.0]), trial_with(3.0, [1.9, 9.0])]
   expect best_passing(job, job.cables[0], trials, 0)?.placement.position_m == 2.0
 }
@@ -261,38 +288,42 @@ test "with dampers fitted, no other plan serves more, or then keeps more, or the
 }
 
 test "a small difference in what's needed decides who gets the last damper" {
-  dampers = jobs.read(one_cable).dampers
-  expect summary(job_text([sample_cable("a", 1.0001), sample_cable("b", 1.0)], dampers))
+  dampers = sample.dampers
+  expect sharing([sample_cable("a", 1.0001), sample_cable("b", 1.0)], dampers)
     == ["nothing", "D100 at 3"]
 }
 
 // A clamp at 3 m gives about 1.28%, and one at 1 m about 0.24%.
 test "the last damper goes to the cable that needs the smaller share of it" {
-  dampers = jobs.read(one_cable).dampers
+  dampers = sample.dampers
   far = sample_cable("far", 0.6)
   near = Cable { ..sample_cable("near", 0.2), clamp_positions_m: [1.0] }
-  expect summary(job_text([far, near], dampers)) == ["D100 at 3", "nothing"]
-  expect summary(job_text([far, Cable { ..near, required_damping_percent: 0.1 }], dampers))
+  expect sharing([far, near], dampers) == ["D100 at 3", "nothing"]
+  expect sharing([far, Cable { ..near, required_damping_percent: 0.1 }], dampers)
     == ["nothing", "D100 at 1"]
 }
 
 test "a fitted damper that passes is kept, though it would do better farther out" {
-  expect summary(with_fitted(changed(`percent": 1`, `percent": 0.1`), at_1_m)) == ["keep D100 at 1"]
+  cable = Cable { ..sample_cable("a", 0.1), fitted: at_1_m }
+  expect sharing([cable], sample.dampers) == ["keep D100 at 1"]
 }
 
 test "a fitted damper that fails is moved, or taken down" {
-  source = with_fitted(one_cable, at_1_m)
-  expect summary(source) == ["D100 at 3"]
-  expect summary(source.replace(`percent": 1`, `percent": 9`)) == ["nothing"]
+  var file = sample
+  file.cables[0].fitted = at_1_m
+  expect summary(file) == ["D100 at 3"]
+
+  file.cables[0].required_damping_percent = 9.0
+  expect summary(file) == ["nothing"]
 }
 
 test "a fitted damper stays on its own support, even beside a twin or a stiffer one" {
   supports = [tripod, Support { ..tripod, name: "twin" }]
-  source = supported(supports, [each("rigid", "twin", "tripod"), "tripod"])
-    .replace("[1, 3]", "[3, 3]")
-    .replace(`percent": 1`, `percent": 0.5`)
-  fitted = Fitted { ..at_1_m, clamp_position_m: 3.0, support: "tripod" }
-  expect summary(with_fitted(source, fitted)) == ["keep D100 at 3 on tripod"]
+  var file = with_supports(supports, [each("rigid", "twin", "tripod"), "tripod"])
+  file.cables[0].clamp_positions_m = [3.0, 3.0]
+  file.cables[0].required_damping_percent = 0.5
+  file.cables[0].fitted = Fitted { ..at_1_m, clamp_position_m: 3.0, support: "tripod" }
+  expect summary(file) == ["keep D100 at 3 on tripod"]
 }
 
 // At 3 m the good damper gives about 1.36%, and the weak one about 0.44%.
@@ -311,23 +342,22 @@ fn fitted_cable(name: Str, required_damping_percent: F64, damper: Str) -> Cable 
 }
 
 test "a fitted damper is kept, though another kind or another cable would have more to spare" {
-  expect summary(job_text([fitted_cable("a", 0.4, "weak")], good_and_weak(1, 1)))
-    == ["keep weak at 3"]
+  expect sharing([fitted_cable("a", 0.4, "weak")], good_and_weak(1, 1)) == ["keep weak at 3"]
 
   cables = [sample_cable("easy", 0.01), fitted_cable("hard", 1.2, "good")]
-  expect summary(job_text(cables, good_and_weak(1, 0))) == ["nothing", "keep good at 3"]
+  expect sharing(cables, good_and_weak(1, 0)) == ["nothing", "keep good at 3"]
 }
 
 test "a fitted damper that fails can go to another cable" {
   cables = [fitted_cable("hard", 1.0, "weak"), sample_cable("easy", 0.3)]
-  expect summary(job_text(cables, good_and_weak(1, 1))) == ["good at 3", "weak at 3"]
+  expect sharing(cables, good_and_weak(1, 1)) == ["good at 3", "weak at 3"]
 }
 
 test "a fitted damper that passes is given up only if that serves another cable" {
   cables = [fitted_cable("easy", 0.3, "good"), sample_cable("hard", 1.0)]
-  expect summary(job_text(cables, good_and_weak(1, 1))) == ["weak at 3", "good at 3"]
-  expect summary(job_text(cables, good_and_weak(2, 1))) == ["keep good at 3", "good at 3"]
-  expect summary(job_text(cables, good_and_weak(1, 0))) == ["keep good at 3", "nothing"]
+  expect sharing(cables, good_and_weak(1, 1)) == ["weak at 3", "good at 3"]
+  expect sharing(cables, good_and_weak(2, 1)) == ["keep good at 3", "good at 3"]
+  expect sharing(cables, good_and_weak(1, 0)) == ["keep good at 3", "nothing"]
 }
 
 test "no more fitted dampers are given up than are needed, and the easiest cable's goes first" {
@@ -337,33 +367,33 @@ test "no more fitted dampers are given up than are needed, and the easiest cable
     sample_cable("hard", 1.0),
   ]
 
-  expect summary(job_text(cables, good_and_weak(2, 2)))
-    == ["keep good at 3", "weak at 3", "good at 3"]
-}
-
-// Returns the README's bridge, with these requirements for S6 and S8.
-fn bridge(s6_percent: Str, s8_percent: Str) -> Text {
-  example.replace("0.6", "S6_PERCENT").replace("0.9", s8_percent).replace("S6_PERCENT", s6_percent)
+  expect sharing(cables, good_and_weak(2, 2)) == ["keep good at 3", "weak at 3", "good at 3"]
 }
 
 // Nothing gives S6 more than the 1.379% of its VD-90.
 test "a damper that just misses stays up, if a spare would serve the other cable" {
-  fitted = `"S6", "fitted": {"damper": "VD-90", "clamp_position_m": 3.6}`
-  expect summary(bridge("1.38", "0.6").replace(`"S6"`, fitted)) == ["nothing", "VD-250 at 4.1"]
+  var file = example
+  file.cables[0].required_damping_percent = 1.38
+  file.cables[0].fitted = Fitted { damper: "VD-90", clamp_position_m: 3.6 }
+  file.cables[1].required_damping_percent = 0.6
+  expect summary(file) == ["nothing", "VD-250 at 4.1"]
 }
 
 test "a tiny requirement gets the damper with the most to spare, whichever is listed first" {
-  job = jobs.read(bridge(each("1e-6", "1e-9"), "0.9"))
-  dampers = each(job.dampers, job.dampers.reversed())
-  s6 = Cable { ..job.cables[0], tensions_kn: [3350.0, 4300.0] }
-  source = job_text([s6], dampers).replace(`"modes": 2, "segments": 40`, `"modes": 3`)
-  expect summary(source) == ["VD-90 at 3.6"]
+  s6 = Cable {
+    ..example.cables[0],
+    tensions_kn: [3350.0, 4300.0],
+    required_damping_percent: each(1e-6, 1e-9),
+  }
+
+  dampers = each(example.dampers, example.dampers.reversed())
+  expect summary(JobFile { ..example, stages: sample.stages, cables: [s6], dampers })
+    == ["VD-90 at 3.6"]
 }
 
 test "a cable has first call on its own damper, if moving the clamp will do" {
   own = Cable { ..sample_cable("own", 1.0), fitted: Fitted { ..at_1_m, damper: "good" } }
-  expect summary(job_text([sample_cable("easy", 0.01), own], good_and_weak(1, 0)))
-    == ["nothing", "good at 3"]
+  expect sharing([sample_cable("easy", 0.01), own], good_and_weak(1, 0)) == ["nothing", "good at 3"]
 }
 
 test "two cables are stripped to serve two others, but none is to give them more to spare" {
@@ -375,14 +405,14 @@ test "two cables are stripped to serve two others, but none is to give them more
   ]
 
   (weak_stock, for_a, for_b) = each((0, "good", "good"), (1, "good", "weak"), (2, "weak", "weak"))
-  expect summary(job_text(cables, good_and_weak(2, weak_stock)))
+  expect sharing(cables, good_and_weak(2, weak_stock))
     == ["nothing", "nothing", "{for_a} at 3", "{for_b} at 3"]
 }
 
 test "the first of two twins gets the last damper, unless that would strip the other" {
   cables = [sample_cable("first", 1.0), fitted_cable("second", 1.0, "weak")]
-  expect summary(job_text(cables, good_and_weak(1, 1))) == ["good at 3", "nothing"]
-  expect summary(job_text(cables + [sample_cable("easy", 0.3)], good_and_weak(1, 1)))
+  expect sharing(cables, good_and_weak(1, 1)) == ["good at 3", "nothing"]
+  expect sharing(cables + [sample_cable("easy", 0.3)], good_and_weak(1, 1))
     == ["nothing", "good at 3", "weak at 3"]
 }
 
@@ -409,7 +439,7 @@ fn crowded_job(edit rng: random.Rng, required_percents: [F64]) -> Job {
     cables.push(cable)
   }
 
-  jobs.read(job_text(cables, dampers))
+  job_of(JobFile { ..sample, cables, dampers })
 }
 
 // Most of the fitted dampers miss, and some cables can't be served at all.
@@ -464,7 +494,7 @@ fn keep_then_share(job: Job) -> List<Placement?> {
   }
 
   if others.is_empty() { return kept }
-  var rest = make(jobs.read(job_text(others, dampers)))
+  var rest = make(job_of(JobFile { ..sample, cables: others, dampers }))
   kept.map(placement => placement else rest.remove(0).recommended?.placement)
 }
 

@@ -1,7 +1,6 @@
-import ./job as jobs { Damper, Fitted }
+import ./job as jobs { Damper, Fitted, JobFile }
 import ./samples {
-  at_1_m, changed, is_already_on, job_text, one_cable, rated, supported, tripod, varied_job,
-  with_fitted,
+  at_1_m, is_already_on, job_of, sample, tripod, varied_job, with_ratings, with_supports,
 }
 
 // Returns each section's lines, with single spaces between the columns.
@@ -10,48 +9,51 @@ fn sections(report: Str) -> List<List<Text>> {
     .map(section => section.lines().map(line => line.words().list().join(" ")))
 }
 
-// Returns the sample's report, with a soft damper listed before its D100. At 3 m, the soft one
-// gives about 0.65% and travels 35 mm, and the D100 gives about 1.28% and travels 21 mm.
-fn with_soft_damper(required_percent: Str, soft_stroke_mm: Str, stiff_stroke_mm: Str) -> Text {
-  soft = `{"name": "soft", "coefficient_kn_s_per_m": 30, "stock": 1, "stroke_mm": `
-  source = changed(`"stroke_mm": 50`, `"stroke_mm": ` + stiff_stroke_mm)
-    .replace(`"dampers": [`, `"dampers": [` + soft + soft_stroke_mm + "}, ")
-    .replace(`percent": 1`, `percent": ` + required_percent)
-  job = jobs.read(source)
-  write(job, plan.make(job), false)
+fn report_of(file: JobFile, lists_every_trial: Bool = true) -> Text {
+  job = job_of(file)
+  write(job, plan.make(job), lists_every_trial)
+}
+
+// At 3 m, the soft damper gives about 0.65% and travels 35 mm, and the stiff one gives about 1.28%
+// and travels 21 mm. Each has a stroke of 50 mm.
+const stiff = sample.dampers[0]
+const soft = Damper { ..stiff, name: "soft", coefficient_kn_s_per_m: 30.0 }
+
+// Returns the report on the sample's cable, if it requires that much and has these dampers to try.
+fn report_requiring(required_damping_percent: F64, dampers: List<Damper>) -> Text {
+  cable = Cable { ..sample.cables[0], required_damping_percent }
+  report_of(JobFile { ..sample, cables: [cable], dampers }, lists_every_trial: false)
 }
 
 test "the stock table counts a cable against its own kind of damper" {
-  expect sections(with_soft_damper("1", "50", "50"))[1]
+  expect sections(report_requiring(1.0, [soft, stiff]))[1]
     == ["damper used in stock", "soft 0 1", "D100 1 1"]
-  expect sections(with_soft_damper("0.5", "50", "5"))[1]
+  expect sections(report_requiring(0.5, [soft, Damper { ..stiff, stroke_mm: 5.0 }]))[1]
     == ["damper used in stock", "soft 1 1", "D100 0 1"]
 }
 
 test "the best damping isn't the nearest miss if it's far over its stroke" {
-  expect with_soft_damper("1.3", "50", "50").contains("The nearest miss is D100 at 3 m.")
-  expect with_soft_damper("1.3", "50", "5").contains("The nearest miss is soft at 3 m.")
+  expect report_requiring(1.3, [soft, stiff]).contains("The nearest miss is D100 at 3 m.")
+  expect report_requiring(1.3, [soft, Damper { ..stiff, stroke_mm: 5.0 }])
+    .contains("The nearest miss is soft at 3 m.")
 }
 
 test "a nearest miss is judged by its own damper's stroke" {
-  roomy = with_soft_damper("1.3", "5", "50")
+  roomy = report_requiring(1.3, [Damper { ..soft, stroke_mm: 5.0 }, stiff])
   expect roomy.contains("The nearest miss is D100") and not roomy.contains("over stroke")
 
-  tight = with_soft_damper("1.3", "500", "20")
+  tight = report_requiring(1.3, [
+    Damper { ..soft, stroke_mm: 500.0 },
+    Damper { ..stiff, stroke_mm: 20.0 },
+  ])
   expect tight.contains("The nearest miss is D100") and tight.count("over stroke") == 1
 }
 
-fn full_report(source: Str) -> Text {
-  job = jobs.read(source)
-  write(job, plan.make(job), true)
-}
-
 test "supports are shown only if a cable lists them, even if they're all rigid" {
-  unlisted = supported([], []).replace(`, "clamp_supports": []`, "")
-  expect full_report(unlisted) == full_report(one_cable)
+  expect report_of(JobFile { ..sample, supports: [] }) == report_of(sample)
 
-  report = full_report(supported([], ["rigid", "rigid"]))
-  expect full_report(supported([tripod], ["rigid", "rigid"])) == report
+  report = report_of(with_supports([], ["rigid", "rigid"]))
+  expect report_of(with_supports([tripod], ["rigid", "rigid"])) == report
   expect report.count("  clamp m  support  damping %") == 2 and report.count("  rigid    ") == 3
   expect report.contains("C1: fit D100 at 3 m from the anchor.")
 }
@@ -59,31 +61,40 @@ test "supports are shown only if a cable lists them, even if they're all rigid" 
 // On the tripod, 3 m gives about 0.76% and 11 kN, and 1 m gives about 0.19% and 6 kN.
 test "the nearest miss goes by force over rating, if that's its worst miss" {
   (rating, position_m) = each((4.0, 3), (2.0, 1))
-  source = each(rated(rating, none), rated(none, rating), rated(rating, 99.0), rated(99.0, rating))
-  expect full_report(source.replace(`percent": 1`, `percent": 0.7`))
-    .contains("The nearest miss is D100 on tripod at {position_m} m.")
+  var file = each(
+    with_ratings(rating, none),
+    with_ratings(none, rating),
+    with_ratings(rating, 99.0),
+    with_ratings(99.0, rating),
+  )
+  file.cables[0].required_damping_percent = 0.7
+  expect report_of(file).contains("The nearest miss is D100 on tripod at {position_m} m.")
 }
 
 test "one more damper is only offered where it's within the ratings" {
-  source = each(rated(8.0, none), rated(none, 8.0)).replace(`"stock": 1`, `"stock": 0`)
-  expect full_report(source.replace(`percent": 1`, `percent": 0.05`))
-    .contains("One more would do: D100 on tripod at 1 m.\n")
-  expect full_report(source.replace(`percent": 1`, `percent": 0.5`)).contains("NO DAMPER passes.")
+  var file = each(with_ratings(8.0, none), with_ratings(none, 8.0))
+  file.dampers[0].stock = 0
+  file.cables[0].required_damping_percent = 0.05
+  expect report_of(file).contains("One more would do: D100 on tripod at 1 m.\n")
+
+  file.cables[0].required_damping_percent = 0.5
+  expect report_of(file).contains("NO DAMPER passes.")
 }
 
 test "a fitted damper that won't do has every fault named, just before the cable's sentence" {
-  source = rated(1.0, 1.0).replace(`"stroke_mm": 50`, `"stroke_mm": 1`)
-  expect full_report(with_fitted(source, Fitted { ..at_1_m, support: "tripod" })).contains(
+  var file = with_ratings(1.0, 1.0)
+  file.dampers[0].stroke_mm = 1.0
+  file.cables[0].fitted = Fitted { ..at_1_m, support: "tripod" }
+  expect report_of(file).contains(
     "\n\nC1: the fitted D100 on tripod at 1 m won't do: too little damping, over stroke, "
       + "over damper force, over support force.\nC1: NO DAMPER passes."
   )
 }
 
 test "a fitted damper that passes but is moved isn't called kept, and the report says why" {
-  sample = jobs.read(one_cable)
-  weak = Damper { ..sample.dampers[0], name: "weak", coefficient_kn_s_per_m: 20.0 }
+  weak = Damper { ..stiff, name: "weak", coefficient_kn_s_per_m: 20.0 }
   easy = Cable { ..sample.cables[0], name: "easy", required_damping_percent: 0.1, fitted: at_1_m }
-  report = full_report(job_text([easy, sample.cables[0]], [sample.dampers[0], weak]))
+  report = report_of(JobFile { ..sample, cables: [easy, sample.cables[0]], dampers: [stiff, weak] })
   expect report.starts_with("Dampers for 2 of 2 cables,")
   expect not report.contains("kept") and not report.contains("keep")
   expect report.contains(
