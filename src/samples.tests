@@ -11,6 +11,9 @@ pub const one_cable: Str = embed "../test/one_cable.json"
 // The same job as a record, for a test to copy and change.
 pub const sample = json.try_decode<JobFile>(one_cable) else panic("the sample is a job file")
 
+pub const tripod = Support { name: "tripod", stiffness_kn_per_m: 2000.0 }
+pub const at_1_m = Fitted { damper: "D100", clamp_position_m: 1.0 }
+
 // Reads a file as the command would.
 pub fn job_of(file: JobFile) -> Job { job.read(json.encode(file)) }
 
@@ -24,40 +27,6 @@ pub fn with_ratings(damper_kn: Quantity?, tripod_kn: Quantity?) -> JobFile {
   var file = with_supports([Support { ..tripod, max_force_kn: tripod_kn }], ["tripod", "tripod"])
   file.dampers[0].max_force_kn = damper_kn
   file
-}
-
-// Returns `one_cable` with one part of its text replaced.
-pub fn changed(from: Str, to: Str) -> Text {
-  require one_cable.count(from) == 1
-
-  one_cable.replace(from, to)
-}
-
-// Returns `one_cable` with these supports, and these names for its clamps at 1 m and 3 m.
-pub fn supported(supports: List<Support>, clamp_supports: List<Text>) -> Text {
-  changed(`"cables"`, `"supports": ` + json.encode(supports) + `, "cables"`)
-    .replace("[1, 3]", `[1, 3], "clamp_supports": ` + json.encode(clamp_supports))
-}
-
-pub const tripod = Support { name: "tripod", stiffness_kn_per_m: 2000.0 }
-
-// Returns `one_cable` with both of its clamps on the tripod, and these force ratings.
-pub fn rated(damper_kn: Quantity?, tripod_kn: Quantity?) -> Text {
-  supported([Support { ..tripod, max_force_kn: tripod_kn }], ["tripod", "tripod"])
-    .replace(`"stock": 1`, `"stock": 1, "max_force_kn": ` + json.encode(damper_kn))
-}
-
-// Returns `one_cable`, or a job that's made from it, with this damper fitted.
-pub fn with_fitted(source: Str, fitted: Fitted) -> Text {
-  source.replace(`"amplitude_mm"`, `"fitted": ` + json.encode(fitted) + `, "amplitude_mm"`)
-}
-
-pub const at_1_m = Fitted { damper: "D100", clamp_position_m: 1.0 }
-
-// Returns a job of two stages and two modes.
-pub fn job_text(cables: List<Cable>, dampers: List<Damper>) -> Text {
-  `{"stages": ["1", "2"], "modes": 2, "segments": 40, `
-    + "\"cables\": {json.encode(cables)}, \"dampers\": {json.encode(dampers)}}"
 }
 
 // Returns a small, realistic job in which no two numbers are alike, so that using one in place of
