@@ -170,27 +170,6 @@ test "a clamp isn't told to keep within a distance that's refused by a rounding"
   expect refusal(light_job(449.999999999955, 8, 20.0)).contains("keep within 19.99 m")
 }
 
-type Millimeters = Int where 1 <= it <= 2_000_000
-type Percent = Int where 1 <= it <= 100
-
-test "all the advice in a clamp's refusal works, and none that would work is left out" (
-  millimeters: Millimeters,
-  modes: Modes,
-  percent: Percent,
-) {
-  length_m = F64(millimeters) / 1000.0
-  position_m = length_m * F64(percent) / 100.0
-  message = refusal(light_job(length_m, modes, position_m))
-  if message == "accepted" { return }
-
-  (_, some(advice)) = message.cut_text("keep within ") else panic("it gives the limit")
-  limit_m = advice.cut(' ').0.to_float() else panic("it's a number")
-  expect refusal(light_job(length_m, modes, limit_m)) == "accepted"
-  expect refusal(light_job(length_m, modes, 1.01 * limit_m)) != "accepted"
-  expect advice.contains("fewer modes")
-    == (refusal(light_job(length_m, 1, position_m)) == "accepted")
-}
-
 test "names tell things apart, and can't disturb a terminal" {
   expect refusal(JobFile { ..sample, stages: ["before", "Before"] })
     == "two stages are named Before"
@@ -513,35 +492,63 @@ test "a refusal names the tightest cable and stage, and a step that's just withi
   expect refusal(JobFile { ..file, time_step_s: suggested_s }) == "accepted"
 }
 
+// How a refusal words its advice on one field, and how near to the limit its number has to be.
+data AdviceForm { before_number: Str, hopeless: Str, overshoot: F64 }
+
 // Takes a way to enter one value in a job, and tries the advice that's given for `too_much`. That's
-// a number that's accepted and is within 1% of the limit, or else that not even 1e-9 would do.
-fn expect_sound_advice(
-  too_much: F64,
-  before_number: Str,
-  hopeless: Str,
-  entered: fn(F64) -> JobFile,
-) {
+// a number that's accepted, though `overshoot` times it isn't, or else that not even 1e-9 would do.
+fn expect_sound_advice(too_much: F64, form: AdviceForm, entered: fn(F64) -> JobFile) {
   message = refusal(entered(too_much))
   if message == "accepted" { return }
 
-  expect message.contains(hopeless) == (refusal(entered(1e-9)) != "accepted")
-  expect message.contains(hopeless) != message.contains(before_number)
-  if message.cut_text(before_number).1 is some(advice) {
+  expect message.contains(form.hopeless) == (refusal(entered(1e-9)) != "accepted")
+  expect message.contains(form.hopeless) != message.contains(form.before_number)
+  if message.cut_text(form.before_number).1 is some(advice) {
     limit = advice.cut(' ').0.to_float() else panic("it's a number")
-    expect refusal(entered(limit)) == "accepted" and refusal(entered(1.011 * limit)) != "accepted"
+    expect refusal(entered(limit)) == "accepted"
+    expect refusal(entered(form.overshoot * limit)) != "accepted"
   }
 }
 
-fn expect_sound_clamp_advice(length_m: F64, modes: Modes) {
-  expect_sound_advice(1e9, "keep within ", "no clamp position is near enough", position_m => {
-    light_job(length_m, modes, position_m)
-  })
+fn expect_sound_clamp_advice(length_m: F64, modes: Modes, entered_m: F64 = 1e9) {
+  form = AdviceForm {
+    before_number: "keep within ",
+    hopeless: "no clamp position is near enough",
+    overshoot: 1.01,
+  }
+
+  expect_sound_advice(entered_m, form, position_m => light_job(length_m, modes, position_m))
 }
 
 fn expect_sound_step_advice(length_m: F64, segments: chain.Segments) {
-  expect_sound_advice(1e9, ": use ", "no time step is short enough", time_step_s => {
+  form = AdviceForm {
+    before_number: ": use ",
+    hopeless: "no time step is short enough",
+    overshoot: 1.011,
+  }
+
+  expect_sound_advice(1e9, form, time_step_s => {
     JobFile { ..light_job(length_m, 1, 1e-9), segments, time_step_s }
   })
+}
+
+type Millimeters = Int where 1 <= it <= 2_000_000
+type Percent = Int where 1 <= it <= 100
+
+test "all the advice in a clamp's refusal works, and none that would work is left out" (
+  millimeters: Millimeters,
+  modes: Modes,
+  percent: Percent,
+) {
+  length_m = F64(millimeters) / 1000.0
+  position_m = length_m * F64(percent) / 100.0
+  message = refusal(light_job(length_m, modes, position_m))
+  if message == "accepted" { return }
+
+  expect_sound_clamp_advice(length_m, modes, position_m)
+  expect message.contains("keep within ")
+  expect message.contains("fewer modes")
+    == (refusal(light_job(length_m, 1, position_m)) == "accepted")
 }
 
 type Thousandths = Int where 0 <= it <= 1000

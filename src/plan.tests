@@ -142,12 +142,16 @@ fn sample_cable(name: Str, required_damping_percent: F64) -> Cable {
   Cable { ..sample.cables[0], name, required_damping_percent }
 }
 
-test "the better damper goes to the cable that can't do without it" {
-  dampers: List<Damper> = [
-    Damper { name: "good", coefficient_kn_s_per_m: 80.0, stroke_mm: 50.0, stock: 1 },
-    Damper { name: "weak", coefficient_kn_s_per_m: 20.0, stroke_mm: 50.0, stock: 1 },
+// At 3 m the good damper gives about 1.36%, and the weak one about 0.44%.
+fn good_and_weak(good_stock: Size, weak_stock: Size) -> List<Damper> {
+  [
+    Damper { name: "good", coefficient_kn_s_per_m: 80.0, stroke_mm: 50.0, stock: good_stock },
+    Damper { name: "weak", coefficient_kn_s_per_m: 20.0, stroke_mm: 50.0, stock: weak_stock },
   ]
+}
 
+test "the better damper goes to the cable that can't do without it" {
+  dampers = good_and_weak(1, 1)
   easy = sample_cable("easy", 0.3)
   hard = sample_cable("hard", 1.0)
   expect sharing([easy], dampers) == ["good at 3"]
@@ -324,14 +328,6 @@ test "a fitted damper stays on its own support, even beside a twin or a stiffer 
   file.cables[0].required_damping_percent = 0.5
   file.cables[0].fitted = Fitted { ..at_1_m, clamp_position_m: 3.0, support: "tripod" }
   expect summary(file) == ["keep D100 at 3 on tripod"]
-}
-
-// At 3 m the good damper gives about 1.36%, and the weak one about 0.44%.
-fn good_and_weak(good_stock: Size, weak_stock: Size) -> List<Damper> {
-  [
-    Damper { name: "good", coefficient_kn_s_per_m: 80.0, stroke_mm: 50.0, stock: good_stock },
-    Damper { name: "weak", coefficient_kn_s_per_m: 20.0, stroke_mm: 50.0, stock: weak_stock },
-  ]
 }
 
 fn fitted_cable(name: Str, required_damping_percent: F64, damper: Str) -> Cable {
