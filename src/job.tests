@@ -401,6 +401,41 @@ test "no more of a kind can be fitted than its stock" {
     }
 }
 
+test "a job with several mistakes is refused for them in a fixed order" {
+  var file = JobFile { ..with_more_cables(["C2"]), segments: 39, time_step_s: 1.0 }
+  file.supports = [tripod, Support { ..tripod, name: "Rigid" }]
+  file.dampers[0].stock = 0
+  file.cables[0].tensions_kn[0] = 1.0
+  file.cables[0].fitted = Fitted { ..at_1_m, damper: "D90" }
+  file.cables[0].clamp_positions_m = [1.0, 14.0]
+  file.cables[1].tensions_kn = [2000.0]
+  file.cables[1].clamp_supports = ["rigid", "jack"]
+  file.cables[1].name = "c1"
+  expect refusal(file) == "two cables are named c1"
+
+  // Each mistake is mended in turn, to show the next.
+  file.cables[1].name = "C2"
+  expect refusal(file).starts_with("cable C1: a clamp at 14 m")
+  file.cables[0].clamp_positions_m = [1.0, 3.0]
+  expect refusal(file).starts_with("cable C2: it has 1 tension")
+  file.cables[1].tensions_kn = [2000.0, 2000.0]
+  expect refusal(file).starts_with("a support can't be named Rigid")
+  file.supports = [tripod]
+  expect refusal(file).starts_with("cable C2: no support is named")
+  file.cables[1].clamp_supports = none
+  expect refusal(file).starts_with("cable C1: no damper is named")
+  file.cables[0].fitted = at_1_m
+  expect refusal(file).starts_with("damper D100: it's fitted on 1 cable")
+  file.dampers[0].stock = 1
+  expect refusal(file).starts_with("39 segments are too few")
+  file.segments = 40
+  expect refusal(file).starts_with("cable C1: a time step of 1 s")
+  file.time_step_s = none
+  expect refusal(file).starts_with("supports are listed, but")
+  file.supports = none
+  expect refusal(file).starts_with("cable C1: it's slack at 1 kN")
+}
+
 test "a damaged file is read or refused, and never panics" (position: u16, new_byte: u8?) {
   fitted = JobFile { ..sample, cables: [Cable { ..sample.cables[0], fitted: at_1_m }] }
   var source =
