@@ -67,7 +67,7 @@ test "the high modes of a long stay agree with the exact string to 3%" {
 }
 
 // A job's highest mode sets the chain and the reach for all of its others.
-test "so do the lower modes, on a chain that's made for mode 40" {
+test "the lower modes agree with the exact string to 3%, on a chain that's made for mode 40" {
   set_time_limit(120s)
   expect_agreement(coarse_setup(40, 1.0, each(3, 15), 0.9), each(1, 2, 13, 39), 0.03)
 }

@@ -63,7 +63,7 @@ test "a quantity has to be a positive number" {
     == `"cables[0].length_m": must be a positive number, from 1e-9 to 1e9`
 }
 
-test "a slack cable, a negative stock and a misspelled field are refused" {
+test "a tension of 0 or NaN, a negative stock and a misspelled field are refused" {
   expect field_refusal(sample, "cables[0].tensions_kn[1]", each("0", `"NaN"`))
     .starts_with(`"cables[0].tensions_kn[1]": must be`)
   expect field_refusal(sample, "dampers[0].stock", "-1").starts_with(`"dampers[0].stock": must be`)
@@ -603,7 +603,7 @@ fn neighbors(value: F64) -> List<F64> {
   List.filled_by(9, index => F64.from_bits(value.bits() + u64(index) - 4))
 }
 
-test "so it does where the limit is a round number but for its last bit, or the least allowed" {
+test "a refusal's advice is sound where the limit is a few bits from a round number, or from 1e-9" {
   limit = each(1e-9, 20.0)
   for modes in 1..=12 {
     for length_m in neighbors(limit / decay.farthest_clamp(modes)) {

@@ -79,8 +79,9 @@ pub fn make(job: Job) -> List<Advice> {
     }
   }
 
-  // The plan can be carried out, with some failing dampers left up, so that no other outcome serves
-  // more cables, or as many and keeps more dampers, or as many of both and strips fewer cables.
+  // An outcome is what's on each cable after the work. The plan can be carried out, with some
+  // failing dampers left up, so that no other outcome serves more cables, or as many and keeps more
+  // dampers, or as many of both and strips fewer cables.
   claim any outcome: List<Size?> {
     follows(outcome, job, result) and is_best(outcome, job, result)
   }

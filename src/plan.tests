@@ -312,7 +312,7 @@ test "a fitted damper that passes is kept, though it would do better farther out
   expect sharing([cable], sample.dampers) == ["keep D100 at 1"]
 }
 
-test "a fitted damper that fails is moved, or taken down" {
+test "a fitted damper that fails is moved to where it passes, or else isn't recommended" {
   var file = sample
   file.cables[0].fitted = at_1_m
   expect summary(file) == ["D100 at 3"]
@@ -457,7 +457,7 @@ test "in a crowded job, no plan that serves and keeps as many strips fewer" {
     with_one_left_up += Int(stripped(job, kinds) < unserved)
   }
 
-  expect with_stripping >= 20 and with_one_left_up >= 20  // Both outcomes were met.
+  expect with_stripping >= 20 and with_one_left_up >= 20  // Both cases were met.
 }
 
 // Some requirements differ only in their last digits.
@@ -471,8 +471,9 @@ test "the most to spare decides, among requirements of any size" {
   }
 }
 
-// Plans without regard to rules 7 and 10 in NOTES.md: keeps all that passes, and shares the rest
-// out as a job of its own, with nothing fitted.
+// Keeps every fitted damper that passes, and shares the rest out as a job of its own, with nothing
+// fitted. Unlike `make`, it never moves a passing damper to serve one more cable, and it doesn't
+// care how many cables it strips.
 fn keep_then_share(job: Job) -> List<Placement?> {
   var dampers = job.dampers, others = List<Cable>(), kept = List<Placement?>()
   for cable in job.cables {
@@ -520,5 +521,5 @@ test "all that passes is kept and the rest is shared as usual, unless another pl
     }
   }
 
-  expect 5 <= clashes <= 30  // Both outcomes were met.
+  expect 5 <= clashes <= 30  // Both cases were met.
 }

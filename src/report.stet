@@ -75,7 +75,8 @@ fn stock_table(job: Job, advice: [Advice]) -> Text {
   unicode.format_table(rows, [:left, :right, :right])
 }
 
-// Returns a line about the damper that has to come down or be moved, if the cable has one.
+// Returns a line on why the cable's fitted damper isn't kept, or nothing if it has none or keeps
+// it. The line doesn't say whether that damper is then moved, taken down or left up.
 fn why_not_kept(job: Job, cable: Cable, advice: Advice) -> Text {
   if cable.fitted is none or advice.is_kept { return "" }
 

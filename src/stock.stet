@@ -49,7 +49,7 @@ fn strips_any(shares: [Size?], offers: [Offers]) -> Bool {
   false
 }
 
-// Returns these offers, with a tie going against any kind that serves the cable but `drafted`.
+// Returns these offers, changed so that serving the cable with any kind but `drafted` loses a tie.
 fn Offers.favoring(self, drafted: Size?) -> Offers {
   by_kind = List.filled_by(@by_kind.size, kind => {
     @by_kind[kind].map(cost => Cost {

@@ -70,11 +70,11 @@ test "no other sharing serves more cables, or as many for less" (
 ) {
   stock: [Size; 3] = [few[0], few[1], few[2]]
   offers = costs.map(row => row.map(cost => cost.map(known => Int(known))))
-  expect outcome(offers, stock) == best_by_search(costs, stock)
+  expect left_out_and_cost(offers, stock) == best_by_search(costs, stock)
 }
 
 // Returns how many cables `serve` leaves out, and what the rest cost.
-fn outcome(offers: [Shares], stock: [Size]) -> (Int, Int) {
+fn left_out_and_cost(offers: [Shares], stock: [Size]) -> (Int, Int) {
   var left_out = 0, total = 0
   for cable, given in serve(offers, stock) {
     if given is some(kind) {
@@ -127,7 +127,7 @@ test "a large job is shared as well as by a flow, even with many ties" (seed: u6
     offers.push(row)
   }
 
-  expect outcome(offers, stock) == best_by_flow(offers, stock)
+  expect left_out_and_cost(offers, stock) == best_by_flow(offers, stock)
 }
 
 test "every cable moves along, if that makes room for one more" {
