@@ -1,8 +1,9 @@
 #!/bin/sh
-# Tries the built program, $PROGRAM, on the example job and on each exit code.
+# Tries the built program, $PROGRAM, on the example jobs and on each exit code.
 set -eu
 
-example="$(dirname "$0")/../examples/bridge.json"
+top="$(dirname "$0")/.."
+example="$top/examples/bridge.json"
 
 # Runs a command, saves what it prints in the files out and err, and checks its exit code.
 expect_exit() {
@@ -24,6 +25,18 @@ expect_text() {
 expect_exit 0 "$PROGRAM" "$example"
 expect_text out 'S6: fit VD-40 at 3.6 m'
 expect_text out 'S8: fit VD-90 at 4.1 m'
+
+# The report begins as README.md shows it.
+sed -n '/^    Dampers for /,/^$/p' "$top/README.md" | sed 's/^    //' > shown
+sed '/^$/q' out | cmp - shown
+
+expect_exit 0 "$PROGRAM" "$top/examples/supports.json"
+expect_text out 'S6: fit VD-40 on tripod at 3.6 m'
+expect_text out 'S8: fit VD-90 on frame at 4.1 m'
+
+expect_exit 0 "$PROGRAM" "$top/examples/fitted.json"
+expect_text out 'S6: keep VD-40 at 3.6 m'
+expect_text out 'S8: keep VD-90 at 4.1 m'
 
 sed 's/"stock": 2/"stock": 0/' "$example" > short.json
 expect_exit 1 "$PROGRAM" short.json
