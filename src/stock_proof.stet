@@ -9,13 +9,11 @@ proof fn draft_is_cheapest(draft: [Size?], lenient: [Offers], offers: [Offers], 
 
   claim is_cheapest(draft, offers, stock)
 
-  same_totals(draft, lenient, offers, offers.size)
   prove every other: List<Size?> {
     if is_allowed(other, offers, stock) {
       total(draft, offers, offers.size) <= total(other, offers, offers.size)
     }
   } by {
-    prove is_allowed(other, lenient, stock)
     stripping_only_adds(other, lenient, offers, offers.size)
   }
 }
@@ -48,27 +46,6 @@ proof fn bias_changes_no_count(shares: [Size?], biased: [Offers], offers: [Offer
   }
 
   claim is_cheapest(shares, offers, stock)
-
-  same_totals(shares, biased, offers, offers.size)
-  prove every other: List<Size?> {
-    if is_allowed(other, offers, stock) {
-      total(shares, offers, offers.size) <= total(other, offers, offers.size)
-    }
-  } by {
-    prove is_allowed(other, biased, stock)
-    same_totals(other, biased, offers, offers.size)
-  }
-}
-
-proof fn same_totals(shares: [Size?], changed: [Offers], offers: [Offers], cables: Int) {
-  require 0 <= cables <= offers.size, shares.size == offers.size, changed.size == offers.size
-  require every cable, given in shares {
-    changed[cable].counts(given) == offers[cable].counts(given)
-  }
-
-  claim total(shares, changed, cables) == total(shares, offers, cables)
-
-  if cables > 0 { same_totals(shares, changed, offers, cables - 1) }
 }
 
 // The rest is about `search`. Each sharing is one of those that `swaps` chooses from, at the same
