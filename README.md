@@ -181,9 +181,9 @@ with an internal error. Below, a kept damper counts as recommended.
   exact solution, and one job with the usual design formulas. Stroke and force are proved never to
   treat one of your supports as rigid, but damping isn't.
 - **The choice among plans that serve, keep and strip as many.** A damper that isn't kept goes where
-  it damps most, the stock is shared to leave the most damping to spare, and a tie goes to what's
-  listed first. Small plans are compared with a search of every choice, for requirements down to
-  1e-9%, and larger ones with a library's answer.
+  it damps most, or on the first listed pair in a tie. The stock is shared to leave the most damping
+  to spare. Small plans are compared with a search of every choice, for requirements down to 1e-9%,
+  and larger ones with a library's answer.
 - **A cable whose passing damper is moved.** Tests check that it gets another kind.
 - **The report and the exit code.** The report is compared with a plain model of it, including the
   support that it names, the nearest miss and what it says of a fitted damper.
@@ -191,5 +191,5 @@ with an internal error. Below, a kept damper counts as recommended.
   job is accepted. They also check that a refusal suggests a time step or a clamp position that
   works, or rightly says that none does.
 
-To run the proofs, use `stet prove --thorough`. To run the tests, use `stet test --thorough
---scripts`. [NOTES.md](NOTES.md) has the finer rules.
+`stet prove --thorough` runs the proofs, and `stet test --thorough --scripts` runs the tests.
+[NOTES.md](NOTES.md) has the finer rules.
